@@ -68,3 +68,13 @@ fn is_whole(number: Str) -> Bool {
 }
 
 pub fn Value.is_null(self) -> Bool { self is :scalar(Scalar { type: :null, .. }) }
+
+// Says what the value is, without what's inside it.
+pub fn Value.description(self) -> Text {
+  match self {
+    :scalar(scalar) => scalar.spelling
+    :list(items) => "a list of {items.size.with_noun("item", "items")}"
+    :object(_) => "an object"
+    :unread => "a deeply nested value"
+  }
+}
