@@ -29,6 +29,7 @@ pub fn parse(text: Str) -> Value fails json.Error {
   from_node(json.parse_with(text, options).root())
 }
 
+// allow(may-not-terminate): the parser leaves whatever is below max_contract_depth unread.
 fn from_node(node: json.Node) -> Value fails json.Error {
   match node.value() {
     :list(items) => :list(items.map(item => from_node(item)))

@@ -1,0 +1,76 @@
+// Laws about the package, which are only here to be proved.
+
+import ./src/matching { mismatches }
+import ./src/shape { Shape, satisfies }
+import ./src/value { Value }
+
+// Whether two replies differ only in fields, at any depth, that the shape doesn't name.
+spec fn only_extras_differ(before: Value, after: Value, shape: Shape) -> Bool {
+  if identical(before, after) { return true }
+
+  match shape {
+    :anything => true
+    :exact(_) | :kind(_) => false
+    :object(fields) => before is :object(had) and after is :object(has) and every field in fields {
+      if had.get(field.name) is some(member) {
+        has.get(field.name) is some(changed) and only_extras_differ(member, changed, field.shape)
+      } else {
+        not has.has(field.name)
+      }
+    }
+    :items(shapes) => before is :list(had)
+      and after is :list(has)
+      and had.size == has.size
+      and every i in 0..min(had.size, shapes.size) { only_extras_differ(had[i], has[i], shapes[i]) }
+    :each(inner, _) => before is :list(had)
+      and after is :list(has)
+      and had.size == has.size
+      and every i in 0..had.size { only_extras_differ(had[i], has[i], inner) }
+    :nullable(inner) => not before.is_null() and only_extras_differ(before, after, inner)
+  }
+}
+
+pub proof fn extra_fields_break_nobody(before: Value, after: Value, shape: Shape) {
+  require only_extras_differ(before, after, shape)
+
+  claim if mismatches(before, shape).is_empty() { mismatches(after, shape).is_empty() }
+
+  extra_fields_keep_satisfying(before, after, shape)
+}
+
+proof fn extra_fields_keep_satisfying(before: Value, after: Value, shape: Shape) {
+  claim if only_extras_differ(before, after, shape) and satisfies(before, shape) {
+    satisfies(after, shape)
+  }
+}
+
+// Whether some object in the reply, at any depth, lacks a field that the shape requires of it.
+spec fn lacks_required_field(found: Value, shape: Shape) -> Bool {
+  match shape {
+    :anything | :exact(_) | :kind(_) => false
+    :object(fields) => found is :object(members) and any field in fields {
+      if members.get(field.name) is some(member) {
+        lacks_required_field(member, field.shape)
+      } else {
+        field.is_required
+      }
+    }
+    :items(shapes) => found is :list(items)
+      and any i in 0..min(items.size, shapes.size) { lacks_required_field(items[i], shapes[i]) }
+    :each(inner, _) => found is :list(items)
+      and any item in items { lacks_required_field(item, inner) }
+    :nullable(inner) => not found.is_null() and lacks_required_field(found, inner)
+  }
+}
+
+pub proof fn a_missing_field_always_breaks(reply: Value, shape: Shape) {
+  require lacks_required_field(reply, shape)
+
+  claim not mismatches(reply, shape).is_empty()
+
+  lacking_never_satisfies(reply, shape)
+}
+
+proof fn lacking_never_satisfies(found: Value, shape: Shape) {
+  claim not (lacks_required_field(found, shape) and satisfies(found, shape))
+}
