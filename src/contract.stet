@@ -1,0 +1,58 @@
+// The examples that one caller has written.
+
+import json
+import ./notation
+import ./shape { Shape }
+import ./value
+
+// The starting condition of an example that doesn't name one.
+pub const default_condition = "default"
+
+pub data ExampleId { caller: Text, name: Text }
+
+pub ExampleId is Shown {
+  fn text(self) -> Text { "{@caller} {json.quote(@name)}" }
+}
+
+pub type Example {
+  pub readonly id: ExampleId,
+  pub readonly given: Text,
+  // The JSON as the caller wrote it, less its whitespace.
+  pub readonly request: Text,
+  pub readonly reply: Shape,
+}
+
+pub type Contract { pub readonly caller: Text, pub readonly examples: List<Example> }
+
+// Reads a contract's file. An unknown name is refused, since a misspelled "given" would otherwise
+// run the example under the wrong condition.
+pub fn Contract.parse(source: [u8]) -> Contract fails json.Error {
+  document = json.parse_with(source, json.Options { max_depth: value.max_contract_depth })
+  document.root().deny_unknown_names(["caller", "examples"])
+  caller = document.at("caller").text(min: 1)
+
+  var examples = List<Example>(), names = Set<Text>()
+  for node in document.at("examples").items() {
+    example = read_example(node, caller)
+    if not names.add(example.id.name) {
+      fail node.at("name").error("is used by an earlier example")
+    }
+
+    examples.push(example)
+  }
+
+  Contract { caller, examples }
+}
+
+fn read_example(node: json.Node, caller: Str) -> Example fails json.Error {
+  node.deny_unknown_names(["name", "given", "request", "reply"])
+  name = node.at("name").text(min: 1)
+  request = node.get("request") else fail node.at("request").error("is needed")
+
+  Example {
+    id: ExampleId { caller, name },
+    given: node.at("given").opt_text(min: 1) else default_condition,
+    request: request.json(),
+    reply: notation.read_shape(node.at("reply")),
+  }
+}
