@@ -1,5 +1,8 @@
 // Laws about the package, which are only here to be proved.
 
+import ./contracts { Contract, Report }
+import ./src/contract { all_examples }
+import ./src/value
 import ./src/matching { mismatches }
 import ./src/shape { Shape, satisfies }
 import ./src/value { Value }
@@ -73,4 +76,48 @@ pub proof fn a_missing_field_always_breaks(reply: Value, shape: Shape) {
 
 proof fn lacking_never_satisfies(found: Value, shape: Shape) {
   claim not (lacks_required_field(found, shape) and satisfies(found, shape))
+}
+
+// A port may answer in any way, so this stands for every provider.
+pub port Provider {
+  set_up(condition: Str) -> Int? fails Trouble
+  respond(state: Int, request: Str) -> Text fails Trouble
+}
+
+pub data Trouble { reason: Text }
+
+pub Trouble is Shown {
+  fn text(self) -> Text { @reason }
+}
+
+pub fn verify_any_provider(all: [Contract]) -> Report {
+  spec examples = all_examples(all)
+
+  // No example is left out of the report.
+  claim result.outcomes.size == examples.size
+  claim every i, example in examples { result.outcomes[i].example == example.id }
+
+  // An example is verified only if its own starting condition was set up.
+  claim Provider.set_up.calls.size == examples.size
+  claim every i, call in Provider.set_up.calls {
+    call.args.condition == examples[i].given
+      and if result.outcomes[i].verdict is :verified { call.result is some(some(_)) }
+  }
+
+  // And only if the provider answered its request with a reply that has all that it needs.
+  claim every i, example in examples {
+    if result.outcomes[i].verdict is :verified {
+      any Provider.respond(_, request) returned text {
+        request == example.request
+          and value.parse(text) returns reply
+          and satisfies(reply, example.reply)
+      }
+    }
+  }
+
+  contracts.verify(
+    all,
+    condition => Provider.set_up(condition),
+    (edit state, request) => Provider.respond(state, request),
+  )
 }

@@ -22,7 +22,7 @@ pub type Example {
   pub readonly reply: Shape,
 }
 
-pub type Contract { pub readonly caller: Text, pub readonly examples: List<Example> }
+pub type Contract { pub readonly caller: Text, internal readonly examples: List<Example> }
 
 // Reads a contract's file. An unknown name is refused, since a misspelled "given" would otherwise
 // run the example under the wrong condition.
@@ -55,4 +55,9 @@ fn read_example(node: json.Node, caller: Str) -> Example fails json.Error {
     request: request.json(),
     reply: notation.read_shape(node.at("reply")),
   }
+}
+
+// Lists the examples in the order that they're replayed and reported.
+pub fn all_examples(contracts: [Contract]) -> List<Example> {
+  contracts.flat_map(each => each.examples)
 }

@@ -1,0 +1,103 @@
+import contracts { Report, Verdict }
+import json
+import ./helpers { contract, verify_reply }
+
+fn verdicts(report: Report) -> List<Verdict> { report.outcomes.map(outcome => outcome.verdict) }
+
+test "only the callers who need a missing field fail" {
+  all = [
+    contract("billing", `{"total": {"$kind": "number"}}`),
+    contract("shipping", `{"address": {"city": "Oslo"}}`),
+    contract("billing", `{"tax": 0}`),
+    contract("mobile", `{"address": {}}`),
+  ]
+
+  expect verify_reply(all, `{"total": 5, "tax": 0, "address": {"city": "Oslo"}}`).passed()
+
+  report = verify_reply(all, `{"address": {}}`)
+  expect not report.passed()
+  expect report.failures_by_caller().map((caller, failures) => "{caller} {failures.size}")
+    == ["billing 2", "shipping 1"]
+  :broken(mismatches) = report.outcomes[1].verdict else panic("shipping is broken")
+  expect mismatches.map(each => "{each}") == [`address.city: expected "Oslo", but it's missing`]
+}
+
+test "an extra field breaks nobody, whatever it holds" {
+  deep = "[".repeat(20_000) + "]".repeat(20_000)
+  extra =
+    each(deep, `{"a": 1, "a": 2}`, `"\ud83d"`, `"\u0000"`, "1e99999999999999999999", `1, "x": 2`)
+  all = [contract("billing", `{"lines": [{"id": 7}]}`)]
+  expect verify_reply(all, `{"x": ` + extra + `, "lines": [{"x": ` + extra + `, "id": 7}]}`)
+    .passed()
+}
+
+type Trouble = database_down | crashed
+
+Trouble is Shown {
+  fn text(self) -> Text { @name }
+}
+
+test "an example whose condition can't be set up is never sent or verified" {
+  // These would accept any reply at all.
+  all = ["unheard of", "down", "fine"].map(given => contract("billing", `{"$kind": "any"}`, given))
+  var asked = List<Text>()
+  report = contracts.verify(
+    all,
+    condition => match condition {
+      "down" => fail Trouble.database_down
+      "fine" => some(Text(condition))
+      else => none
+    },
+    (edit state, _) => {
+      asked.push(state)
+      "1"
+    },
+  )
+
+  expect verdicts(report)
+    == [:unknown_condition("unheard of"), :set_up_failed("down", "database_down"), :verified]
+  expect asked == ["fine"]
+  expect not report.passed() and report.failures_by_caller()["billing"].size == 2
+}
+
+test "a provider that fails, or doesn't reply in JSON, fails only that example" {
+  all = ["1", "2", "3"].map(request => contract("billing", `{"$kind": "any"}`, request: request))
+  report = contracts.verify(
+    all,
+    _ => some(0),
+    (edit _, request) => match request {
+      "1" => fail Trouble.crashed
+      "2" => "<html>"
+      else => "\{}"
+    },
+  )
+
+  expect verdicts(report) is [:provider_failed("crashed"), :not_json(_), :verified]
+}
+
+test "each example starts from a state of its own" {
+  all = [contract("billing", "1"), contract("shipping", "1")]
+  report = contracts.verify(
+    all,
+    _ => some(0),
+    (edit count, _) => {
+      count += 1
+      "{count}"
+    },
+  )
+
+  expect report.passed()
+}
+
+fn echo_number(edit started: Moment, request: Str) -> Text {
+  if Clock.now() < started { fail Trouble.crashed }
+  "{json.parse(request).at("n").int()}"
+}
+
+test "a provider may use ports, and fail in several ways" {
+  all = [contract("billing", "1", request: "\{}"), contract("mobile", "1", request: `{"n": 1}`)]
+  report = contracts.verify(all, _ => some(Clock.now()), echo_number)
+  expect verdicts(report) is [:provider_failed(_), :verified]
+}
+
+test "a run that checks nothing doesn't pass" { expect not verify_reply([], "1").passed() }
