@@ -7,6 +7,7 @@ import ./src/contract
 import ./src/matching
 import ./src/replay
 import ./src/report
+import ./src/usage
 
 pub type Contract = contract.Contract
 pub type ExampleId = contract.ExampleId
@@ -27,11 +28,12 @@ pub fn verify<State: Owned, E: Shown>(
   respond: fn(edit State, Str) -> Text fails E,
 ) -> Report {
   examples = contract.all_examples(contracts)
-  var outcomes = List<Outcome>()
+  var outcomes = List<Outcome>(), sightings = usage.Sightings.new()
   for example in examples {
     run = replay.replay(example, set_up, respond)
+    if run.reply is some(reply) { sightings.add(reply, example.id) }
     outcomes.push(Outcome { example: example.id, verdict: run.verdict })
   }
 
-  Report { outcomes }
+  Report { outcomes, unused: sightings.unused(examples) }
 }

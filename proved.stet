@@ -4,6 +4,8 @@ import ./contracts { Contract, Report }
 import ./src/contract { all_examples }
 import ./src/value
 import ./src/matching { mismatches }
+import ./src/path { Step, path_text }
+import ./src/usage { is_mentioned }
 import ./src/shape { Shape, satisfies }
 import ./src/value { Value }
 
@@ -112,6 +114,13 @@ pub fn verify_any_provider(all: [Contract]) -> Report {
           and value.parse(text) returns reply
           and satisfies(reply, example.reply)
       }
+    }
+  }
+
+  // No contract mentions an unused field, whatever became of its examples.
+  claim every field, _ in result.unused {
+    any path: List<Step> {
+      field == path_text(path) and not is_mentioned(path, examples)
     }
   }
 

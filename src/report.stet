@@ -8,6 +8,10 @@ pub data Outcome { example: ExampleId, verdict: Verdict }
 pub data Report {
   // There's one for each example, in the order of the contracts.
   outcomes: List<Outcome>,
+
+  // The fields that some reply had and no contract mentions, by a path such as lines[].sku. Each
+  // has the first example whose reply had it.
+  unused: Map<Text, ExampleId>,
 }
 
 // A run with no examples doesn't pass, since that usually means that the contracts weren't found.

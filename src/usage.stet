@@ -1,0 +1,103 @@
+// Works out which fields of the provider's replies nobody relies on.
+
+import ./contract { Example, ExampleId }
+import ./path { Step, path_text }
+import ./shape { Shape }
+import ./value { Value }
+
+// The fields that replies have had so far, each with the first example whose reply had it. The
+// paths here have `any_item` in place of each position in a list.
+pub type Sightings { first_seen_in: Map<List<Step>, ExampleId> }
+
+pub fn Sightings.new() -> Sightings { Sightings { first_seen_in: Map() } }
+
+pub fn Sightings.add(edit self, reply: Value, example: ExampleId) {
+  var path = List<Step>()
+  @add_below(reply, edit path, example)
+}
+
+fn Sightings.add_below(edit self, found: Value, edit path: List<Step>, example: ExampleId) {
+  match found {
+    :object(members) => for name, member in members {
+      path.push(:field(name))
+      if not @first_seen_in.has(path) { @first_seen_in[path] = example }
+      @add_below(member, edit path, example)
+      _ = path.pop()
+    }
+    :list(items) => {
+      path.push(:any_item)
+      for item in items { @add_below(item, edit path, example) }
+      _ = path.pop()
+    }
+    :scalar(_) | :unread => {}
+  }
+}
+
+pub fn Sightings.unused(self, examples: [Example]) -> Map<Text, ExampleId> {
+  claim every field, _ in result {
+    any path, _ in @first_seen_in {
+      field == path_text(path) and not is_mentioned(path, examples)
+    }
+  }
+
+  claim every path, _ in @first_seen_in {
+    is_mentioned(path, examples) or result.has(path_text(path))
+  }
+
+  mentioned = mentioned_paths(examples)
+  var unused = Map<Text, ExampleId>()
+  for path, example in @first_seen_in {
+    if not mentioned.has(path) { unused[path_text(path)] = example }
+  }
+
+  unused
+}
+
+pub fn mentioned_paths(examples: [Example]) -> Set<List<Step>> {
+  claim every path: List<Step> { result.has(path) == is_mentioned(path, examples) }
+
+  var paths = Set<List<Step>>()
+  for example in examples { add_mentions(example.reply, [], edit paths) }
+  paths
+}
+
+// Adds each place that the shape speaks of, where `at` is the shape's own place.
+fn add_mentions(shape: Shape, at: [Step], edit paths: Set<List<Step>>) {
+  claim every path: List<Step> {
+    paths.has(path)
+      == ((old paths).has(path) or (at.is_prefix_of(path) and mentions(shape, path[at.size..])))
+  }
+
+  paths.add(at)
+  match shape {
+    :anything | :exact(_) | :kind(_) => {}
+    :object(fields) => for field in fields {
+      add_mentions(field.shape, at + [Step.field(field.name)], edit paths)
+    }
+    :items(shapes) => for inner in shapes { add_mentions(inner, at + [Step.any_item], edit paths) }
+    :each(inner, _) => add_mentions(inner, at + [Step.any_item], edit paths)
+    :nullable(inner) => add_mentions(inner, at, edit paths)
+  }
+}
+
+pub spec fn is_mentioned(path: [Step], examples: [Example]) -> Bool {
+  any example in examples { mentions(example.reply, path) }
+}
+
+// Whether the shape says anything of the value at this path, even just that it may be there.
+pub spec fn mentions(shape: Shape, path: [Step]) -> Bool {
+  step = path.first() else return true
+  match shape {
+    :anything | :exact(_) | :kind(_) => false
+    :object(fields) => step is :field(name)
+      and any field in fields { field.name == name and mentions(field.shape, path[1..]) }
+    :items(shapes) => step is :any_item and any inner in shapes { mentions(inner, path[1..]) }
+    :each(inner, _) => step is :any_item and mentions(inner, path[1..])
+    :nullable(inner) => mentions(inner, path)
+  }
+}
+
+// So a path that isn't mentioned has nothing beneath it that is.
+pub proof fn mentioning_a_field_mentions_its_parents(shape: Shape, path: [Step], beneath: [Step]) {
+  claim if mentions(shape, path + beneath) { mentions(shape, path) }
+}
