@@ -9,11 +9,13 @@ import ./src/replay
 import ./src/report
 import ./src/usage
 
+pub type Change = report.Change
 pub type Contract = contract.Contract
 pub type ExampleId = contract.ExampleId
 pub type Mismatch = matching.Mismatch
 pub type Outcome = report.Outcome
 pub type Report = report.Report
+pub type UnknownField = report.UnknownField
 pub type Verdict = replay.Verdict
 
 // Replays every example, in order, and reports on all of them.
@@ -35,5 +37,5 @@ pub fn verify<State: Owned, E: Shown>(
     outcomes.push(Outcome { example: example.id, verdict: run.verdict })
   }
 
-  Report { outcomes, unused: sightings.unused(examples) }
+  report.new(examples, outcomes, sightings)
 }

@@ -1,17 +1,49 @@
 // What verifying a provider found.
 
-import ./contract { ExampleId }
+import json
+import ./contract { Example, ExampleId }
+import ./impact
+import ./path { Step, path_text }
 import ./replay { Verdict }
+import ./usage { Sightings }
+import ./value { Value }
 
 pub data Outcome { example: ExampleId, verdict: Verdict }
 
-pub data Report {
+pub type Report {
   // There's one for each example, in the order of the contracts.
-  outcomes: List<Outcome>,
+  pub readonly outcomes: List<Outcome>,
 
   // The fields that some reply had and no contract mentions, by a path such as lines[].sku. Each
   // has the first example whose reply had it.
-  unused: Map<Text, ExampleId>,
+  pub readonly unused: Map<Text, ExampleId>,
+
+  examples: List<Example>,
+  mentioned: Map<Text, List<Step>>,
+}
+
+// `becomes` holds the field's new value, as JSON.
+pub type Change = removed | becomes(Text)
+
+// No contract or reply has a field with this path. It's probably misspelled, so it wouldn't be
+// safe to answer that nobody relies on it.
+pub data UnknownField { field: Text }
+
+pub UnknownField is Shown {
+  fn text(self) -> Text { "no contract or reply has the field {@field}" }
+}
+
+pub fn new(
+  take examples: List<Example>,
+  take outcomes: List<Outcome>,
+  sightings: Sightings,
+) -> Report {
+  var mentioned = Map<Text, List<Step>>()
+  for path in usage.mentioned_paths(examples) {
+    if path.last() is some(:field(_)) { mentioned[path_text(path)] = path }
+  }
+
+  Report { outcomes, unused: sightings.unused(examples), examples, mentioned }
 }
 
 // A run with no examples doesn't pass, since that usually means that the contracts weren't found.
@@ -33,4 +65,29 @@ pub fn Report.failures_by_caller(self) -> Map<Text, List<Outcome>> {
   @outcomes
     .filter(outcome => outcome.verdict is not :verified)
     .group_by(outcome => outcome.example.caller)
+}
+
+// Returns the examples that mention a field or anything beneath it. `field` is a path such as
+// lines[].sku.
+pub fn Report.who_relies_on(self, field: Str) -> List<ExampleId> fails UnknownField {
+  @examples_where(field, (example, path) => usage.mentioned_paths([example]).has(path))
+}
+
+// Returns the examples that wouldn't accept a change to a field. It goes by the contracts, so it
+// includes examples that couldn't be run. It fails with a json.Error if the new value isn't JSON.
+pub fn Report.who_would_break(self, field: Str, change: Change) -> List<ExampleId>
+    fails UnknownField | json.Error {
+  replacement: Value? = match change {
+    :removed => none
+    :becomes(text) => value.parse(text)
+  }
+
+  @examples_where(field, (example, path) => impact.rejects(example.reply, path, replacement))
+}
+
+fn Report.examples_where(self, field: Str, test: fn(Example, [Step]) -> Bool) -> List<ExampleId>
+    fails UnknownField {
+  if @unused.has(field) { return [] }
+  path = @mentioned.get(field) else fail UnknownField { field }
+  @examples.filter_map(example => if test(example, path) { some(example.id) } else { none })
 }

@@ -1,0 +1,64 @@
+// Works out from the contracts whom a change to one field would break.
+
+import ./matching { mismatches }
+import ./path { Step }
+import ./shape { Shape, satisfies }
+import ./value { Value }
+
+// Whether the shape objects to the field at `path` holding `replacement`, or to its being missing
+// if that's none.
+pub fn rejects(shape: Shape, path: [Step], replacement: Value?) -> Bool {
+  // If a change to the field can spoil any reply, this says so.
+  claim every before: Value, after: Value {
+    if is_changed(before, after, path, replacement)
+        and satisfies(before, shape)
+        and not satisfies(after, shape) {
+      result
+    }
+  }
+
+  step =
+    path.first() else return replacement is some(found) and not mismatches(found, shape).is_empty()
+  rest = path[1..]
+  match shape {
+    :anything | :exact(_) | :kind(_) => false
+    :object(fields) => step is :field(name)
+      and fields.any(
+        field => field.name == name
+          and if rest.is_empty() and replacement is none {
+            field.is_required
+          } else {
+            rejects(field.shape, rest, replacement)
+          }
+      )
+    :items(shapes) => step is :any_item and shapes.any(inner => rejects(inner, rest, replacement))
+    :each(inner, _) => step is :any_item and rejects(inner, rest, replacement)
+    :nullable(inner) => rejects(inner, path, replacement)
+  }
+}
+
+// Whether `after` is `before` with the field at `path` replaced or removed, in any of the places
+// that the path stands for.
+spec fn is_changed(before: Value, after: Value, path: [Step], replacement: Value?) -> Bool {
+  decreases path.size
+
+  if identical(before, after) { return true }
+  step = path.first() else return identical(some(after), replacement)
+  match step {
+    :field(name) => before is :object(had)
+      and after is :object(has)
+      and (every other: Text { other == name or identical(had.get(other), has.get(other)) })
+      and if path.size == 1 {
+        identical(has.get(name), replacement)
+      } else {
+        had.get(name) is some(was)
+          and has.get(name) is some(now)
+          and is_changed(was, now, path[1..], replacement)
+      }
+    :any_item => before is :list(had)
+      and after is :list(has)
+      and had.size == has.size
+      and every i in 0..had.size { is_changed(had[i], has[i], path[1..], replacement) }
+    :item(_) => false
+  }
+}
