@@ -4,6 +4,7 @@
 pub module
 
 import ./src/contract
+import ./src/contradictions
 import ./src/matching
 import ./src/replay
 import ./src/report
@@ -11,7 +12,9 @@ import ./src/usage
 
 pub type Change = report.Change
 pub type Contract = contract.Contract
+pub type Contradiction = contradictions.Contradiction
 pub type ExampleId = contract.ExampleId
+pub type Expectation = contradictions.Expectation
 pub type Mismatch = matching.Mismatch
 pub type Outcome = report.Outcome
 pub type Report = report.Report

@@ -19,6 +19,8 @@ pub type Example {
   pub readonly given: Text,
   // The JSON as the caller wrote it, less its whitespace.
   pub readonly request: Text,
+  // It's the same for requests that mean the same, however they're written.
+  pub readonly normal_request: Text,
   pub readonly reply: Shape,
 }
 
@@ -53,6 +55,7 @@ fn read_example(node: json.Node, caller: Str) -> Example fails json.Error {
     id: ExampleId { caller, name },
     given: node.at("given").opt_text(min: 1) else default_condition,
     request: request.json(),
+    normal_request: json.normalize(request.json()),
     reply: notation.read_shape(node.at("reply")),
   }
 }

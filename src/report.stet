@@ -2,6 +2,7 @@
 
 import json
 import ./contract { Example, ExampleId }
+import ./contradictions { Contradiction }
 import ./impact
 import ./path { Step, path_text }
 import ./replay { Verdict }
@@ -13,6 +14,8 @@ pub data Outcome { example: ExampleId, verdict: Verdict }
 pub type Report {
   // There's one for each example, in the order of the contracts.
   pub readonly outcomes: List<Outcome>,
+
+  pub readonly contradictions: List<Contradiction>,
 
   // The fields that some reply had and no contract mentions, by a path such as lines[].sku. Each
   // has the first example whose reply had it.
@@ -43,15 +46,26 @@ pub fn new(
     if path.last() is some(:field(_)) { mentioned[path_text(path)] = path }
   }
 
-  Report { outcomes, unused: sightings.unused(examples), examples, mentioned }
+  Report {
+    outcomes,
+    contradictions: contradictions.find(examples),
+    unused: sightings.unused(examples),
+    examples,
+    mentioned,
+  }
 }
 
+// Whether every example was verified, and none contradicts another.
 // A run with no examples doesn't pass, since that usually means that the contracts weren't found.
 pub fn Report.passed(self) -> Bool {
   claim result
-    == (@outcomes.size > 0 and every outcome in @outcomes { outcome.verdict is :verified })
+    == (@outcomes.size > 0
+      and @contradictions.size == 0
+      and every outcome in @outcomes { outcome.verdict is :verified })
 
-  not @outcomes.is_empty() and @outcomes.all(outcome => outcome.verdict is :verified)
+  not @outcomes.is_empty()
+    and @contradictions.is_empty()
+    and @outcomes.all(outcome => outcome.verdict is :verified)
 }
 
 // Returns the examples that weren't verified, for each caller that has any.
