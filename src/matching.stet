@@ -1,6 +1,6 @@
 // Compares a reply with what one example needs of it.
 
-import ./path { Step, path_text }
+import ./path { Step, path_text, place_name }
 import ./shape { Shape, is_of_kind, satisfies }
 import ./value { Value }
 
@@ -9,8 +9,8 @@ pub data Mismatch { path: Text, expected: Text, found: Text? }
 
 pub Mismatch is Shown {
   fn text(self) -> Text {
-    place = if @path.is_empty() { "the reply" } else { @path }
-    "{place}: expected {@expected}, but {if @found is some(found) { "found {found}" } else { "it's missing" }}"
+    instead = if @found is some(found) { "found {found}" } else { "it's missing" }
+    "{place_name(@path)}: expected {@expected}, but {instead}"
   }
 }
 

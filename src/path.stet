@@ -25,6 +25,11 @@ pub fn path_text(path: [Step]) -> Text {
   out
 }
 
+// Names a place in a message, where the empty path wouldn't show.
+pub fn place_name(path: Str) -> Str {
+  if path.is_empty() { "the reply" } else { path }
+}
+
 fn is_plain(name: Str) -> Bool {
   not name.is_empty() and name.bytes.all(c => name_characters.has(c))
 }

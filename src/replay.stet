@@ -1,5 +1,6 @@
 // Runs one example through the provider, and judges the reply.
 
+import json
 import ./contract { Example }
 import ./matching { Mismatch, mismatches }
 import ./shape { satisfies }
@@ -12,6 +13,19 @@ pub type Verdict =
   | set_up_failed(condition: Text, reason: Text)
   | provider_failed(Text)
   | not_json(Text)
+
+pub fn Verdict.problems(self) -> List<Text> {
+  match self {
+    :verified => []
+    :broken(found) => found.map(mismatch => "{mismatch}")
+    :unknown_condition(condition) => [
+      "the provider doesn't know the condition {json.quote(condition)}",
+    ]
+    :set_up_failed(condition, reason) => ["couldn't set up {json.quote(condition)}: {reason}"]
+    :provider_failed(reason) => ["the provider failed: {reason}"]
+    :not_json(reason) => ["the reply {reason}"]
+  }
+}
 
 // `reply` is none if the example didn't get as far as a reply in JSON.
 pub data Replay { verdict: Verdict, reply: Value? = none }

@@ -4,7 +4,7 @@ import json
 import ./contract { Example, ExampleId }
 import ./contradictions { Contradiction }
 import ./impact
-import ./path { Step, path_text }
+import ./path { Step, path_text, place_name }
 import ./replay { Verdict }
 import ./usage { Sightings }
 import ./value { Value }
@@ -104,4 +104,33 @@ fn Report.examples_where(self, field: Str, test: fn(Example, [Step]) -> Bool) ->
   if @unused.has(field) { return [] }
   path = @mentioned.get(field) else fail UnknownField { field }
   @examples.filter_map(example => if test(example, path) { some(example.id) } else { none })
+}
+
+pub Report is Shown {
+  fn text(self) -> Text {
+    verified = @outcomes.count(outcome => outcome.verdict is :verified)
+    total = @outcomes.size.with_noun("example", "examples")
+    var lines: List<Text> = [
+      "{if @passed() { "Passed" } else { "Failed" }}: {verified.with_commas()} of {total} verified.",
+    ]
+
+    for caller, failures in @failures_by_caller() {
+      lines += ["", "Failures for {caller}:"]
+      for failure in failures {
+        lines.push("  {json.quote(failure.example.name)}")
+        for problem in failure.verdict.problems() { lines.push("    {problem}") }
+      }
+    }
+
+    if not @contradictions.is_empty() { lines += ["", "Contradictions:"] }
+    for each in @contradictions {
+      lines.push("  {place_name(each.path)}, for {each.request} given {json.quote(each.given)}")
+      for side in each.expectations { lines.push("    {side.example} expects {side.expected}") }
+    }
+
+    if not @unused.is_empty() { lines += ["", "Fields that nobody relies on:"] }
+    for field, example in @unused { lines.push("  {field}, in the reply to {example}") }
+
+    lines.join("\n")
+  }
 }
