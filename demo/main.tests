@@ -1,0 +1,35 @@
+import system { FakeLog, FakeStdout }
+
+test "the demo blames only the mobile team's contract" {
+  var stdout = FakeStdout.new()
+  code = with Console = edit stdout, Log = FakeLog.new() { main() }
+  expect code == 1
+  expect stdout.out.utf8_lossy() == """
+    Failed: 3 of 5 examples verified.
+
+    Failures for mobile:
+      "shows an order"
+        id: expected a string, but found 7
+        arrives: expected a string or null, but it's missing
+      "shows a refund"
+        the provider doesn't know the condition "order 7 is refunded"
+
+    Contradictions:
+      id, for \{"order":7} given "order 7 is paid"
+        billing "prices an order" expects 7
+        mobile "shows an order" expects a string
+        shipping "packs an order" expects an integer
+
+    Fields that nobody relies on:
+      customer.fax, in the reply to billing "prices an order"
+      lines[].warehouse, in the reply to billing "prices an order"
+
+    If lines[].sku were removed, it would break:
+      shipping "packs an order"
+
+    If status became "settled", it would break:
+      billing "prices an order"
+      mobile "shows a refund"
+
+    """
+}
