@@ -1,0 +1,68 @@
+// Runs far more than a real service would have, so that work that grows too fast would show.
+
+import contracts { Contract, Report }
+import json
+
+fn joined(count: Size, item: fn(Int) -> Text) -> Text {
+  List.filled_by(count, i => item(i)).join(",")
+}
+
+fn example(number: Int, request: Int, reply: Str) -> Text {
+  "\{\"name\": \"{number}\", \"request\": {request}, \"reply\": {reply}}"
+}
+
+fn contract(caller: Int, examples: Str) -> Contract {
+  Contract.parse("\{\"caller\": \"{caller}\", \"examples\": [{examples}]}")
+}
+
+fn verify(all: [Contract], reply: Str) -> Report {
+  contracts.verify(all, _ => some(0), (edit _, _) => reply)
+}
+
+fn numbered_fields(count: Size) -> Text { "\{" + joined(count, i => "\"f{i}\": {i}") + "}" }
+
+// 200 callers have examples for the same 100 requests.
+fn many_examples() -> Bool {
+  all = List.filled_by(
+    200,
+    caller => contract(caller, joined(100, i => example(i, i, numbered_fields(10)))),
+  )
+  report = verify(all, numbered_fields(50))
+  report.passed()
+    and report.unused.size == 40
+    and report.who_relies_on("f9").size == 20_000
+    and report.who_would_break("f9", :removed).size == 20_000
+}
+
+fn wide_object() -> Bool {
+  all = List.filled_by(2, caller => contract(caller, example(0, 0, numbered_fields(100_000))))
+  report = verify(all, numbered_fields(200_000))
+  report.passed() and report.unused.size == 100_000
+}
+
+fn long_list() -> Bool {
+  written_out = "[" + joined(200_000, i => "\{\"id\": {i}}") + "]"
+  all = [
+    contract(0, example(0, 0, written_out)),
+    contract(1, example(0, 0, `{"$each": {"id": {"$kind": "string"}}}`)),
+  ]
+
+  report = verify(all, written_out)
+  report.outcomes[0].verdict is :verified
+    and report.outcomes[1].verdict.problems().size == 200_000
+    and report.contradictions.size == 200_000
+}
+
+data WrongAnswer { name: Text }
+
+fn check(name: Str, run: fn() -> Bool fails json.Error | contracts.UnknownField) {
+  start = Clock.monotonic()
+  if not run() { fail WrongAnswer { name } }
+  Console.print("{name}: {Clock.monotonic() - start}")
+}
+
+fn main() {
+  check("many examples", many_examples)
+  check("a wide object", wide_object)
+  check("a long list", long_list)
+}
