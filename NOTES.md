@@ -18,3 +18,21 @@
 4. An example whose starting condition can't be set up never counts as verified.
 5. Expectations are called contradictory exactly when no reply could meet them all.
 6. When I ask who would break if a field changed, nobody who would break is left out.
+
+## Other rules
+- A contract's file may nest 100 levels deep. A reply may nest to any depth, but its fields below
+  100 levels aren't listed as unused.
+- If a reply repeats a name, its last value counts. A contract that repeats one is refused, and so
+  is one that gives two examples the same name.
+- A caller may have several contracts, and its failures are listed together. A contract may have no
+  examples.
+- Needing `{"$kind": "object"}`, `"list"` or `"any"` mentions that field, and none inside it.
+- The fields inside an unused field are listed too. All the items of a list share their fields, so
+  mentioning `sku` in one item mentions `lines[].sku`.
+- Requests are the same if their JSON means the same, whatever its spacing, order of names or
+  spelling of numbers. The provider gets each as it was written, less its whitespace.
+- A contradiction lists every example for that request that expects something at that place, even
+  one that agrees with each of the others. Nothing beneath that place is reported until it's mended.
+- Expectations that a null, a missing field or an empty list would reconcile aren't contradictory.
+- `who_would_break` goes by the contracts alone. So it names an example that couldn't be run, and
+  one that needs the field only when an optional parent is there or a list has items.
