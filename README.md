@@ -97,7 +97,8 @@ about one that no contract or reply has fails with `UnknownField`, so a typo isn
 
 ## What's proved, and what's tested
 
-These are proved of contracts and replies once they've been read:
+These are proved of contracts and replies once they've been read, and of a provider that may answer
+or fail in any way, with an Int as its state:
 - Fields that an example doesn't name, at any depth, never make it fail. A required field that's
   missing, at any depth, always does.
 - A reply has no mismatches exactly when it has what the example needs, as `satisfies` in

@@ -62,5 +62,9 @@ fn read_example(node: json.Node, caller: Str) -> Example fails json.Error {
 
 // Lists the examples in the order that they're replayed and reported.
 pub fn all_examples(contracts: [Contract]) -> List<Example> {
+  claim every contract in contracts {
+    every example in contract.examples { result.has(example) }
+  }
+
   contracts.flat_map(each => each.examples)
 }
