@@ -2,11 +2,10 @@
 
 import ./contracts { Contract, Report }
 import ./src/contract { all_examples }
-import ./src/value
 import ./src/matching { mismatches }
 import ./src/path { Step, path_text }
-import ./src/usage { is_mentioned }
 import ./src/shape { Shape, satisfies }
+import ./src/usage { is_mentioned }
 import ./src/value { Value }
 
 // Whether two replies differ only in fields, at any depth, that the shape doesn't name.

@@ -19,18 +19,15 @@ pub fn rejects(shape: Shape, path: [Step], replacement: Value?) -> Bool {
 
   step =
     path.first() else return replacement is some(found) and not mismatches(found, shape).is_empty()
+
   rest = path[1..]
+  is_removed_here = rest.is_empty() and replacement is none
   match shape {
     :anything | :exact(_) | :kind(_) => false
-    :object(fields) => step is :field(name)
-      and fields.any(
-        field => field.name == name
-          and if rest.is_empty() and replacement is none {
-            field.is_required
-          } else {
-            rejects(field.shape, rest, replacement)
-          }
-      )
+    :object(fields) => step is :field(name) and fields.any(field => {
+      if field.name != name { return false }
+      if is_removed_here { field.is_required } else { rejects(field.shape, rest, replacement) }
+    })
     :items(shapes) => step is :any_item and shapes.any(inner => rejects(inner, rest, replacement))
     :each(inner, _) => step is :any_item and rejects(inner, rest, replacement)
     :nullable(inner) => rejects(inner, path, replacement)
