@@ -26,3 +26,41 @@ pub fn verify_reply(all: [Contract], reply: Str) -> Report {
     (edit _, _) => reply,
   )
 }
+
+// Texts that a careless reader might take for each other, by ignoring case, spaces, a $ or accents.
+pub const lookalikes: List<Text> = [
+  "id",
+  "ID",
+  "Id",
+  " id",
+  "id ",
+  "i d",
+  "i  d",
+  "i\td",
+  "id\n",
+  "id\u{0}",
+  "$id",
+  "$$id",
+  "id$",
+  "_id",
+  "i_d",
+  "i-d",
+  "i.d",
+  "ids",
+  "",
+  " ",
+  "$",
+  "1",
+  "1.0",
+  "01",
+  "null",
+  `"id"`,
+  `i\d`,
+  "e",
+  "\u{e9}",
+  "\u{c9}",
+  "e\u{301}",
+  "\u{1f600}",
+  "x".repeat(300) + "a",
+  "x".repeat(300) + "b",
+]
