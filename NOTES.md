@@ -24,6 +24,9 @@
   100 levels aren't listed as unused.
 - If a reply repeats a name, its last value counts. A contract that repeats one is refused, and so
   is one that gives two examples the same name.
+- Names and strings are compared character by character, so case, spaces and accents all count.
+- A contract is refused if it needs a field whose name has U+FFFD or half a surrogate pair in it.
+  In a reply's names those are all read as U+FFFD, so they can't be told apart.
 - A caller may have several contracts, and its failures are listed together. A contract may have no
   examples.
 - Needing `{"$kind": "object"}`, `"list"` or `"any"` mentions that field, and none inside it.

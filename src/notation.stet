@@ -21,6 +21,13 @@ fn is_marker(name: Str) -> Bool { name.starts_with("$") and not name.starts_with
 
 fn read_field(member: json.Member) -> Field fails json.Error {
   name = member.name.trim_prefix("$")
+
+  // Half a surrogate pair in a name is read as U+FFFD, in a reply too. So a field with another name
+  // could stand in for this one, or overwrite it.
+  if name.contains("\u{fffd}") {
+    fail member.value.error("can't have U+FFFD or half a surrogate pair in its name")
+  }
+
   inner = member.value.get("$optional") else return Field { name, shape: read_shape(member.value) }
   member.value.deny_unknown_names(["$optional"])
   Field { name, shape: read_shape(inner), is_required: false }

@@ -75,3 +75,17 @@ test "callers and examples with similar names are kept apart" {
     expect outcomes.map(outcome => outcome.example) == names.map(name => ExampleId { caller, name })
   }
 }
+
+// The JSON reader turns half a surrogate pair in a name into U+FFFD. So a reply's "\ud83e" used to
+// meet a need for "\ud83d", and to overwrite a "\ufffd" that a caller needed.
+test "a contract can't need a name that a reply's other names would be read as" {
+  name = each(`"\ud83d"`, `"\ufffd"`, `"a\udc00b"`)
+  shape = each("\{{name}: 1}", "[\{\"a\": \{{name}: \{\"$optional\": 1}}}]")
+  expect contract("a", shape) fails json.Error { .. }
+}
+
+test "half a surrogate pair is still allowed in a value, and in the name of an extra field" {
+  all = [contract("a", `{"\ud83d\ude00": "\ud83d"}`)]
+  expect verify_reply(all, `{"\ud83d\ude00": "\ud83d", "\ud83d": 1, "\ufffd": 2}`).passed()
+  expect not verify_reply(all, `{"\ud83d\ude00": "\ud83e"}`).passed()
+}
