@@ -17,7 +17,8 @@ pub ExampleId is Shown {
 pub type Example {
   pub readonly id: ExampleId,
   pub readonly given: Text,
-  // The JSON as the caller wrote it, less its whitespace.
+  // The JSON as the caller wrote it, less its whitespace. If it's just a string, the JSON reader
+  // has respelled its escapes.
   pub readonly request: Text,
   // It's the same for requests that mean the same, however they're written.
   pub readonly normal_request: Text,
@@ -54,7 +55,7 @@ fn read_example(node: json.Node, caller: Str) -> Example fails json.Error {
   Example {
     id: ExampleId { caller, name },
     given: node.at("given").opt_text(min: 1) else default_condition,
-    request: request.json(),
+    request: request.raw().json(),
     normal_request: json.normalize(request.json()),
     reply: notation.read_shape(node.at("reply")),
   }

@@ -1,7 +1,7 @@
 // Compares the package, from the text of its contracts to its report, with a plain reading of the
 // spec. The replies come from a world that's small enough to try in full.
 
-import contracts { Change, Contract }
+import contracts { Change, Contract, Report }
 import ./helpers { contract, verify_reply }
 
 table Atom | json: Str | kinds: Str {
@@ -211,5 +211,97 @@ test "a caller would break exactly when the change spoils some reply that suited
     expect report.who_relies_on(field.trim_prefix(".")).size == 1
     expect report.who_would_break(field.trim_prefix("."), change).is_empty()
       == suitable.all(doc => accepts(want, doc.changed("", field, replacement)))
+  }
+}
+
+// Requests with the same `meaning` are the same request.
+table Request | json: Str    | meaning: Int {
+  upper       | `["A"]`      | 0
+  escaped     | `["\u0041"]` | 0
+  lower       | `["a"]`      | 1
+}
+
+// The provider knows only the first two.
+type Condition = paid | unpaid | unheard_of | down
+
+data Exchange { caller: Caller, given: Condition, request: Request }
+
+fn Exchange.is_rival_of(self, other: Exchange) -> Bool {
+  @given == other.given and @request.meaning == other.request.meaning
+}
+
+// Each example's caller is its position.
+fn contracts_of(exchanges: [Exchange], levels: [Level; 2]) -> List<Contract> {
+  List.filled_by(exchanges.size, i => {
+    Exchange { caller, given, request } = exchanges[i]
+    contract("{i}", caller.want(levels).json(), given.name, request.json)
+  })
+}
+
+data Outage {}
+
+Outage is Shown {
+  fn text(self) -> Text { "the database is down" }
+}
+
+// `replies` has a row for each condition that can be set up, and a column for each meaning.
+fn verify_table(all: [Contract], replies: [List<Doc>]) -> Report {
+  contracts.verify(
+    all,
+    given => if given == "down" { fail Outage {} } else { ["paid", "unpaid"].find(given) },
+    (edit row, request) => replies[row][if request == `["a"]` { 1 } else { 0 }].json(),
+  )
+}
+
+test "each example is judged by the reply to its own request, under its own condition" (
+  levels: [Level; 2],
+  exchanges: [Exchange; 6],
+  numbers: [u16; 4],
+) {
+  docs = world(levels)
+  wants = exchanges.map(exchange => exchange.caller.want(levels))
+  replies = [0, 2].map(row => [row, row + 1].map(i => pick(docs, wants[i], true, numbers[i])))
+  report = verify_table(contracts_of(exchanges, levels), replies)
+
+  mentioned = wants.flat_map(want => want.fields(""))
+  var failed = List<Text>(), unused = Map<Text, Text>()
+  for i, exchange in exchanges {
+    reply = replies.get(Int(exchange.given))?.get(exchange.request.meaning)
+    is_verified = reply is some(doc) and accepts(wants[i], doc)
+    expect (report.outcomes[i].verdict is :verified) == is_verified
+    if not is_verified { failed.push("{i}") }
+    for field in reply?.fields("") else [] {
+      if not mentioned.has(field) { _ = unused.get_or_insert(field.trim_prefix("."), "{i}") }
+    }
+  }
+
+  expect report.failures_by_caller().keys() == failed
+  expect Map.of_pairs(report.unused.map((field, first) => (copy field, copy first.caller)))
+    == unused
+}
+
+test "a request and a condition have a contradiction exactly when no reply suits their examples" (
+  levels: [Level; 2],
+  exchanges: [Exchange; 10],
+) {
+  docs = world(levels)
+  found = verify_reply(contracts_of(exchanges, levels), "null").contradictions
+  for exchange in exchanges {
+    rivals = exchanges.filter(other => other.is_rival_of(exchange))
+    wants = rivals.map(rival => rival.caller.want(levels))
+    is_reported = found.any(
+      each => each.given == exchange.given.name
+        and rivals.any(rival => rival.request.json == each.request)
+    )
+    expect is_reported == not docs.any(doc => wants.all(want => accepts(want, doc)))
+  }
+
+  // Nobody is drawn into a contradiction about another request or condition.
+  for each in found {
+    sides = each.expectations.map(
+      side => exchanges[side.example.caller.to_int() else panic("it's a position")]
+    )
+    expect sides.size >= 2 and sides.all(side => side.is_rival_of(sides[0]))
+    expect each.given == sides[0].given.name and each.request == sides[0].request.json
   }
 }

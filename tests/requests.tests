@@ -28,6 +28,11 @@ test "only the whitespace between a request's parts is dropped" {
     == [`{"Full Name":[" Ann  Lee ",1.50,1E2,-0],"$a":{}}`]
 }
 
+test "a request keeps its escapes, unless it's just a string" {
+  expect sent(`{"\u0041": ["a\/b", "\u00E9 \ud83d"]}`) == [`{"\u0041":["a\/b","\u00E9 \ud83d"]}`]
+  expect sent(`"\u0041"`) == [`"A"`]
+}
+
 test "a request's names and strings reach the provider unchanged" {
   text = json.quote(each(lookalikes))
   request = each(copy text, "\{{text}:[{text}]}")
