@@ -32,6 +32,16 @@ test "a new value breaks those who wouldn't accept it" {
   expect broken_by("to", :becomes(`{"zip": 1}`)) == ["shipping"]
 }
 
+test "a new list or object is checked all the way down" {
+  expect broken_by("lines", :becomes(`[{"cents": 1}, {"cents": 5, "tax": 1}]`)) == []
+  expect broken_by("lines", :becomes(`[{"cents": 1}, {"cents": 6}]`)) == ["refunds"]
+  expect broken_by("lines", :becomes(`[{"cents": 0.5}, {"cents": 5}]`)) == ["billing"]
+  expect broken_by("lines", :becomes("[]")) == ["refunds"]
+  expect broken_by("lines", :becomes("\{}")) == ["billing", "refunds"]
+  expect broken_by("to", :becomes(`{"city": "Oslo", "zip": 1, "fax": []}`)) == []
+  expect broken_by("to", :becomes(`{"city": "Oslo", "zip": [1]}`)) == ["mobile"]
+}
+
 test "the answer covers lists that were empty and examples that couldn't be run" {
   expect broken_by("lines[].cents", :removed) == ["billing", "refunds"]
   expect broken_by("lines[].cents", :becomes("6")) == ["refunds"]
@@ -49,4 +59,5 @@ test "a mistaken question isn't answered with nobody" {
   expect shop().who_relies_on(field) fails UnknownField { .. }
   expect broken_by(field, :removed) fails UnknownField { .. }
   expect broken_by("id", :becomes("seven")) fails json.Error { .. }
+  expect broken_by("fax", :becomes("seven")) fails json.Error { .. }
 }

@@ -1,7 +1,7 @@
 // Compares the package, from the text of its contracts to its report, with a plain reading of the
 // spec. The replies come from a world that's small enough to try in full.
 
-import contracts { Change, Contract, Report }
+import contracts { Change, Contract, ExampleId, Report }
 import ./helpers { contract, verify_reply }
 
 table Atom | json: Str | kinds: Str {
@@ -165,6 +165,10 @@ fn contracts_for(wants: [Want]) -> List<Contract> {
   List.filled_by(wants.size, i => contract("{i}", wants[i].json()))
 }
 
+fn position_of(example: ExampleId) -> Int { example.caller.to_int() else panic("it's a position") }
+
+fn containers(levels: [Level]) -> List<Doc> { world(levels).filter(doc => doc is not :atom(_)) }
+
 // Picks a reply that the want accepts, or one from the whole world.
 fn pick(docs: [Doc], want: Want, is_accepted: Bool, number: u16) -> Doc {
   choices = docs.filter(doc => not is_accepted or accepts(want, doc))
@@ -211,6 +215,38 @@ test "a caller would break exactly when the change spoils some reply that suited
     expect report.who_relies_on(field.trim_prefix(".")).size == 1
     expect report.who_would_break(field.trim_prefix("."), change).is_empty()
       == suitable.all(doc => accepts(want, doc.changed("", field, replacement)))
+  }
+}
+
+test "just those callers are named whom a new list or object would break" (
+  levels: [Level; 2],
+  callers: [Caller; 3],
+  new_level: Level,
+  numbers: [u16; 3],
+) {
+  wants = callers.map(caller => caller.want(levels))
+  report = verify_reply(contracts_for(wants), "null")
+  docs = world(levels)
+  suitable = wants.map(want => docs.filter(doc => accepts(want, doc)))
+
+  // The first two are like what an outer field holds now, so that some callers accept them.
+  replacements = [
+    pick(containers(levels[1..]), any_value, false, numbers[0]),
+    pick(containers(levels[1..]), any_value, false, numbers[1]),
+    pick(containers([new_level, levels[1]]), any_value, false, numbers[2]),
+  ]
+
+  positions = List.filled_by(wants.size, i => i)
+  for field in Set.of(wants.flat_map(want => want.fields(""))) {
+    path = field.trim_prefix(".")
+    expect report.who_relies_on(path).map(position_of)
+      == positions.filter(i => wants[i].fields("").has(field))
+    for doc in replacements {
+      expect report.who_would_break(path, :becomes(doc.json())).map(position_of)
+        == positions.filter(
+          i => suitable[i].any(before => not accepts(wants[i], before.changed("", field, doc)))
+        )
+    }
   }
 }
 
@@ -298,9 +334,7 @@ test "a request and a condition have a contradiction exactly when no reply suits
 
   // Nobody is drawn into a contradiction about another request or condition.
   for each in found {
-    sides = each.expectations.map(
-      side => exchanges[side.example.caller.to_int() else panic("it's a position")]
-    )
+    sides = each.expectations.map(side => exchanges[position_of(side.example)])
     expect sides.size >= 2 and sides.all(side => side.is_rival_of(sides[0]))
     expect each.given == sides[0].given.name and each.request == sides[0].request.json
   }
