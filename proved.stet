@@ -91,6 +91,11 @@ pub Trouble is Shown {
   fn text(self) -> Text { @reason }
 }
 
+// How many of these calls gave a state.
+spec fn count_set_up(calls: [CallOf<Provider.set_up>]) -> Int {
+  calls.count(call => call.result is some(some(_)))
+}
+
 pub fn verify_any_provider(all: [Contract]) -> Report {
   spec examples = all_examples(all)
 
@@ -113,6 +118,23 @@ pub fn verify_any_provider(all: [Contract]) -> Report {
           and value.parse(text) returns reply
           and satisfies(reply, example.reply)
       }
+    }
+  }
+
+  // The provider is asked once for each example that was set up, in order, and for no other.
+  claim Provider.respond.calls.size == count_set_up(Provider.set_up.calls)
+
+  // Such an example is sent with the state that its own condition gave, and it's verified exactly
+  // if the reply to that very call has all that it needs.
+  claim every i, start in Provider.set_up.calls {
+    if start.result is some(some(state)) {
+      Provider.respond.calls.get(count_set_up(Provider.set_up.calls[..i])) is some(call)
+        and call.args.state == state
+        and call.args.request == examples[i].request
+        and (result.outcomes[i].verdict is :verified)
+          == (call.result is some(text)
+            and value.parse(text) returns reply
+            and satisfies(reply, examples[i].reply))
     }
   }
 

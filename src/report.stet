@@ -76,6 +76,15 @@ pub fn Report.failures_by_caller(self) -> Map<Text, List<Outcome>> {
         and failures.any(each => identical(each, outcome)))
   }
 
+  // Nobody is blamed for an example that was verified, or that's someone else's.
+  claim every caller, failures in result {
+    failures.size > 0 and every failure in failures {
+      failure.example.caller == caller
+        and failure.verdict is not :verified
+        and @outcomes.any(each => identical(each, failure))
+    }
+  }
+
   @outcomes
     .filter(outcome => outcome.verdict is not :verified)
     .group_by(outcome => outcome.example.caller)
