@@ -5,7 +5,7 @@ import ./src/contract { all_examples }
 import ./src/matching { mismatches }
 import ./src/path { Step, path_text }
 import ./src/shape { Shape, satisfies }
-import ./src/usage { is_mentioned }
+import ./src/usage { is_mentioned, is_unmentioned }
 import ./src/value { Value }
 
 // Whether two replies differ only in fields, at any depth, that the shape doesn't name.
@@ -144,6 +144,9 @@ pub fn verify_any_provider(all: [Contract]) -> Report {
       field == path_text(path) and not is_mentioned(path, examples)
     }
   }
+
+  // Nor anything beneath it, however its text is read as a path.
+  claim every field, _ in result.unused { is_unmentioned(field, examples) }
 
   contracts.verify(
     all,

@@ -1,5 +1,7 @@
 // Places in a reply.
 
+part proofs/path
+
 import json
 
 pub type Step =
@@ -12,8 +14,13 @@ const name_characters = ascii_set_where(c => c is 'a'..='z' | 'A'..='Z' | '0'..=
 // Writes a path such as lines[2].sku or lines[].sku. An unusual name is quoted, as in ["a.b"], so
 // that different paths never look alike.
 pub fn path_text(path: [Step]) -> Text {
+  claim result.bytes == spelling(path)
+
   var out = ""
-  for step in path {
+  for at, step in path {
+    invariant out.bytes == spelling(path[..at])
+
+    proof one_more_step(path[..at], step)
     match step {
       :field(name) if is_plain(name) => out.add(if out.is_empty() { name } else { ".{name}" })
       :field(name) => out.add("[{json.quote(name)}]")
@@ -32,6 +39,39 @@ pub fn place_name(path: Str) -> Str {
 
 fn is_plain(name: Str) -> Bool {
   not name.is_empty() and name.bytes.all(c => name_characters.has(c))
+}
+
+// A path's text, for claims.
+pub spec fn spelling(path: [Step]) -> [u8] {
+  text = dotted(path)
+  if text.size > 0 and text[0] == '.' { text[1..] } else { text }
+}
+
+// The same, but with a dot before even the first name.
+spec fn dotted(path: [Step]) -> [u8] { path.flat_map(step => step_spelling(step)) }
+
+spec fn step_spelling(step: Step) -> [u8] {
+  match step {
+    :field(name) if is_word(name.bytes) => ['.'] + name.bytes
+    :field(name) => ['['] + json.quoted(name.bytes) + [']']
+    :item(index) => ['['] + signed_decimal(index) + [']']
+    :any_item => ['[', ']']
+  }
+}
+
+spec fn is_word(name: [u8]) -> Bool {
+  name.size > 0 and every c in name { name_characters.has(c) }
+}
+
+pub proof fn different_paths_never_look_alike(a: [Step], b: [Step]) {
+  claim if spelling(a) == spelling(b) { a == b }
+
+  first_byte(a)
+  first_byte(b)
+  if spelling(a) == spelling(b) {
+    prove dotted(a) == dotted(b)
+    dotted_reads_one_way(a, b)
+  }
 }
 
 expect path_text([]) == ""

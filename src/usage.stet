@@ -1,7 +1,7 @@
 // Works out which fields of the provider's replies nobody relies on.
 
 import ./contract { Example, ExampleId }
-import ./path { Step, path_text }
+import ./path { Step, different_paths_never_look_alike, path_text, spelling }
 import ./shape { Shape }
 import ./value { Value }
 
@@ -40,6 +40,8 @@ pub fn Sightings.unused(self, examples: [Example]) -> Map<Text, ExampleId> {
     }
   }
 
+  claim every field, _ in result { is_unmentioned(field, examples) }
+
   claim every path, _ in @first_seen_in {
     is_mentioned(path, examples) or result.has(path_text(path))
   }
@@ -47,7 +49,10 @@ pub fn Sightings.unused(self, examples: [Example]) -> Map<Text, ExampleId> {
   mentioned = mentioned_paths(examples)
   var unused = Map<Text, ExampleId>()
   for path, example in @first_seen_in {
-    if not mentioned.has(path) { unused[path_text(path)] = example }
+    if not mentioned.has(path) {
+      proof unmentioned_by_any_reading(path, examples)
+      unused[path_text(path)] = example
+    }
   }
 
   unused
@@ -84,6 +89,13 @@ pub spec fn is_mentioned(path: [Step], examples: [Example]) -> Bool {
   any example in examples { mentions(example.reply, path) }
 }
 
+// Whether no example mentions the field with this text, or anything beneath it.
+pub spec fn is_unmentioned(field: [u8], examples: [Example]) -> Bool {
+  every path: List<Step>, beneath: List<Step> {
+    if spelling(path) == field { not is_mentioned(path + beneath, examples) }
+  }
+}
+
 // Whether the shape says anything of the value at this path, even just that it may be there.
 pub spec fn mentions(shape: Shape, path: [Step]) -> Bool {
   step = path.first() else return true
@@ -100,4 +112,21 @@ pub spec fn mentions(shape: Shape, path: [Step]) -> Bool {
 // So a path that isn't mentioned has nothing beneath it that is.
 pub proof fn mentioning_a_field_mentions_its_parents(shape: Shape, path: [Step], beneath: [Step]) {
   claim if mentions(shape, path + beneath) { mentions(shape, path) }
+}
+
+proof fn unmentioned_by_any_reading(unused: [Step], examples: [Example]) {
+  require not is_mentioned(unused, examples)
+  claim is_unmentioned(spelling(unused), examples)
+
+  prove every path: List<Step> {
+    if spelling(path) == spelling(unused) { path == unused }
+  } by {
+    different_paths_never_look_alike(path, unused)
+  }
+
+  prove every example in examples {
+    every beneath: List<Step> { not mentions(example.reply, unused + beneath) }
+  } by {
+    mentioning_a_field_mentions_its_parents(example.reply, unused, beneath)
+  }
 }
