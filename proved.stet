@@ -4,6 +4,7 @@ import ./contracts { Contract, Report }
 import ./src/contract { all_examples }
 import ./src/matching { mismatches }
 import ./src/path { Step, path_text }
+import ./src/report { examples_of }
 import ./src/shape { Shape, satisfies }
 import ./src/usage { is_mentioned, is_unmentioned }
 import ./src/value { Value }
@@ -99,7 +100,8 @@ spec fn count_set_up(calls: [CallOf<Provider.set_up>]) -> Int {
 pub fn verify_any_provider(all: [Contract]) -> Report {
   spec examples = all_examples(all)
 
-  // No example is left out of the report.
+  // No example is left out of the report, or of the questions that it answers.
+  claim identical(examples_of(result), examples)
   claim result.outcomes.size == examples.size
   claim every i, example in examples { result.outcomes[i].example == example.id }
 

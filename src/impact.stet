@@ -3,6 +3,7 @@
 import ./matching { mismatches }
 import ./path { Step }
 import ./shape { Shape, satisfies }
+import ./usage { mentions }
 import ./value { Value }
 
 // Whether the shape objects to the field at `path` holding `replacement`, or to its being missing
@@ -16,6 +17,8 @@ pub fn rejects(shape: Shape, path: [Step], replacement: Value?) -> Bool {
       result
     }
   }
+
+  claim if result { mentions(shape, path) }
 
   step =
     path.first() else return replacement is some(found) and not mismatches(found, shape).is_empty()
@@ -31,6 +34,30 @@ pub fn rejects(shape: Shape, path: [Step], replacement: Value?) -> Bool {
     :items(shapes) => step is :any_item and shapes.any(inner => rejects(inner, rest, replacement))
     :each(inner, _) => step is :any_item and rejects(inner, rest, replacement)
     :nullable(inner) => rejects(inner, path, replacement)
+  }
+}
+
+// Whether some reply that satisfies the shape wouldn't, once the field had been changed.
+pub spec fn can_spoil(shape: Shape, path: [Step], replacement: Value?) -> Bool {
+  claim if result { mentions(shape, path) } by {
+    only_mentions_are_spoiled(shape, path, replacement)
+  }
+
+  any before: Value, after: Value {
+    is_changed(before, after, path, replacement)
+      and satisfies(before, shape)
+      and not satisfies(after, shape)
+  }
+}
+
+// A change to a field that nobody mentions breaks nobody.
+proof fn only_mentions_are_spoiled(shape: Shape, path: [Step], replacement: Value?) {
+  claim every before: Value, after: Value {
+    if is_changed(before, after, path, replacement)
+        and satisfies(before, shape)
+        and not mentions(shape, path) {
+      satisfies(after, shape)
+    }
   }
 }
 

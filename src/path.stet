@@ -74,6 +74,14 @@ pub proof fn different_paths_never_look_alike(a: [Step], b: [Step]) {
   }
 }
 
+pub proof fn only_path_with_its_text(path: [Step]) {
+  claim every other: List<Step> {
+    if spelling(other) == spelling(path) { other == path }
+  } by {
+    different_paths_never_look_alike(other, path)
+  }
+}
+
 expect path_text([]) == ""
 expect path_text([:field("lines"), :item(2), :field("sku")]) == "lines[2].sku"
 expect path_text([:any_item, :field("a.b"), :field("")]) == `[]["a.b"][""]`

@@ -3,10 +3,10 @@
 import json
 import ./contract { Example, ExampleId }
 import ./contradictions { Contradiction }
-import ./impact
-import ./path { Step, path_text, place_name }
+import ./impact { can_spoil }
+import ./path { Step, only_path_with_its_text, path_text, place_name, spelling }
 import ./replay { Verdict }
-import ./usage { Sightings }
+import ./usage { Sightings, is_mentioned, is_unmentioned, mentions }
 import ./value { Value }
 
 pub data Outcome { example: ExampleId, verdict: Verdict }
@@ -24,6 +24,22 @@ pub type Report {
   examples: List<Example>,
   mentioned: Map<Text, List<Step>>,
 }
+  claim every field, _ in @unused { is_unmentioned(field, @examples) }
+  claim is_index_of(@mentioned, @examples)
+
+// The examples that a report's answers are about.
+pub spec fn examples_of(report: Report) -> [Example] { report.examples }
+
+// Whether the map has each field that the examples mention, under its own text.
+spec fn is_index_of(index: Map<Text, List<Step>>, examples: [Example]) -> Bool {
+  (every field, path in index { field.bytes == spelling(path) }) and every path: List<Step> {
+    if is_field(path) and is_mentioned(path, examples) {
+      any _, found in index { found == path }
+    }
+  }
+}
+
+spec fn is_field(path: [Step]) -> Bool { path.last() is some(:field(_)) }
 
 // `becomes` holds the field's new value, as JSON.
 pub type Change = removed | becomes(Text)
@@ -41,11 +57,7 @@ pub fn new(
   take outcomes: List<Outcome>,
   sightings: Sightings,
 ) -> Report {
-  var mentioned = Map<Text, List<Step>>()
-  for path in usage.mentioned_paths(examples) {
-    if path.last() is some(:field(_)) { mentioned[path_text(path)] = path }
-  }
-
+  mentioned = index_fields(examples)
   Report {
     outcomes,
     contradictions: contradictions.find(examples),
@@ -53,6 +65,18 @@ pub fn new(
     examples,
     mentioned,
   }
+}
+
+fn index_fields(examples: [Example]) -> Map<Text, List<Step>> {
+  claim is_index_of(result, examples)
+
+  var index = Map<Text, List<Step>>()
+  for path in usage.mentioned_paths(examples) {
+    proof only_path_with_its_text(path)
+    if path.last() is some(:field(_)) { index[path_text(path)] = path }
+  }
+
+  index
 }
 
 // Whether every example was verified, and none contradicts another.
@@ -93,6 +117,14 @@ pub fn Report.failures_by_caller(self) -> Map<Text, List<Outcome>> {
 // Returns the examples that mention a field or anything beneath it. `field` is a path such as
 // lines[].sku.
 pub fn Report.who_relies_on(self, field: Str) -> List<ExampleId> fails UnknownField {
+  claim every path: List<Step> {
+    if succeeds and spelling(path) == field.bytes {
+      every id: ExampleId { result.has(id) == @is_mentioned_by(id, path) }
+    }
+  }
+
+  claim if @has_mentioned_field(field) { succeeds }
+
   @examples_where(field, (example, path) => usage.mentioned_paths([example]).has(path))
 }
 
@@ -100,6 +132,32 @@ pub fn Report.who_relies_on(self, field: Str) -> List<ExampleId> fails UnknownFi
 // includes examples that couldn't be run. It fails with a json.Error if the new value isn't JSON.
 pub fn Report.who_would_break(self, field: Str, change: Change) -> List<ExampleId>
     fails UnknownField | json.Error {
+  // Nobody is left out whose reply the change could spoil.
+  claim every path: List<Step> {
+    if succeeds and spelling(path) == field.bytes {
+      every example in @examples {
+        would_break = match change {
+          :removed => can_spoil(example.reply, path, none)
+          :becomes(text) => value.parse(text) returns new and can_spoil(example.reply, path, new)
+        }
+
+        if would_break { result.has(example.id) }
+      }
+    }
+  }
+
+  // It names nobody who doesn't mention the field.
+  claim every path: List<Step> {
+    if succeeds and spelling(path) == field.bytes {
+      every id in result { @is_mentioned_by(id, path) }
+    }
+  }
+
+  // It answers for every field that a contract mentions, unless the new value isn't JSON.
+  claim if @has_mentioned_field(field) {
+    succeeds == (change is not :becomes(text) or value.parse(text) returns _)
+  }
+
   replacement: Value? = match change {
     :removed => none
     :becomes(text) => value.parse(text)
@@ -112,7 +170,18 @@ fn Report.examples_where(self, field: Str, test: fn(Example, [Step]) -> Bool) ->
     fails UnknownField {
   if @unused.has(field) { return [] }
   path = @mentioned.get(field) else fail UnknownField { field }
+  proof only_path_with_its_text(path)
   @examples.filter_map(example => if test(example, path) { some(example.id) } else { none })
+}
+
+spec fn Report.is_mentioned_by(self, id: ExampleId, path: [Step]) -> Bool {
+  any example in @examples { example.id == id and mentions(example.reply, path) }
+}
+
+spec fn Report.has_mentioned_field(self, field: [u8]) -> Bool {
+  any path: List<Step> {
+    spelling(path) == field and is_field(path) and is_mentioned(path, @examples)
+  }
 }
 
 pub Report is Shown {

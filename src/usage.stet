@@ -1,7 +1,7 @@
 // Works out which fields of the provider's replies nobody relies on.
 
 import ./contract { Example, ExampleId }
-import ./path { Step, different_paths_never_look_alike, path_text, spelling }
+import ./path { Step, only_path_with_its_text, path_text, spelling }
 import ./shape { Shape }
 import ./value { Value }
 
@@ -118,12 +118,7 @@ proof fn unmentioned_by_any_reading(unused: [Step], examples: [Example]) {
   require not is_mentioned(unused, examples)
   claim is_unmentioned(spelling(unused), examples)
 
-  prove every path: List<Step> {
-    if spelling(path) == spelling(unused) { path == unused }
-  } by {
-    different_paths_never_look_alike(path, unused)
-  }
-
+  only_path_with_its_text(unused)
   prove every example in examples {
     every beneath: List<Step> { not mentions(example.reply, unused + beneath) }
   } by {
