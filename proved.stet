@@ -2,6 +2,7 @@
 
 import ./contracts { Contract, Report }
 import ./src/contract { all_examples }
+import ./src/contradictions { are_real }
 import ./src/matching { mismatches }
 import ./src/path { Step, path_text }
 import ./src/report { examples_of }
@@ -139,6 +140,9 @@ pub fn verify_any_provider(all: [Contract]) -> Report {
             and satisfies(reply, examples[i].reply))
     }
   }
+
+  // Examples are called contradictory only if no reply could satisfy them all.
+  claim are_real(result.contradictions, examples)
 
   // No contract mentions an unused field, whatever became of its examples.
   claim every field, _ in result.unused {

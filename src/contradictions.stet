@@ -17,18 +17,69 @@ pub data Contradiction { given: Text, request: Text, path: Text, expectations: L
 data Demand { example: read Example, shape: read Shape }
 
 pub fn find(examples: [Example]) -> List<Contradiction> {
+  claim are_real(result, examples)
+
   var found = List<Contradiction>()
-  for _, rivals in examples.group_by(example => (copy example.given, copy example.normal_request)) {
-    found.append(find_among(rivals))
+  for key, rivals in examples.group_by(
+    example => (copy example.given, copy example.normal_request)
+  ) {
+    invariant are_real(found, examples)
+
+    prove every rival in rivals { rival.given == key.0 and rival.normal_request == key.1 }
+    prove every rival in rivals {
+      any example in examples { identical(example, rival) }
+    }
+
+    among = find_among(rivals)
+    prove every rival in rivals { among.is_empty() or not has_common_reply(rival, examples) }
+    prove are_real(among, examples)
+    found.append(among)
   }
 
   found
+}
+
+// Whether each contradiction is about a request and a condition whose examples no reply could
+// satisfy, and names only those examples.
+pub spec fn are_real(found: [Contradiction], examples: [Example]) -> Bool {
+  every each in found {
+    any example in examples {
+      is_about(each, example)
+        and not has_common_reply(example, examples)
+        and every side in each.expectations {
+          any other in examples { other.id == side.example and are_rivals(other, example) }
+        }
+    }
+  }
+}
+
+// Whether some reply would satisfy the example, and all the others that must get the same reply.
+spec fn has_common_reply(example: Example, examples: [Example]) -> Bool {
+  any reply: Value {
+    every other in examples {
+      if are_rivals(other, example) { satisfies(reply, other.reply) }
+    }
+  }
+}
+
+spec fn are_rivals(a: Example, b: Example) -> Bool {
+  a.given == b.given and a.normal_request == b.normal_request
+}
+
+spec fn is_about(found: Contradiction, example: Example) -> Bool {
+  found.given == example.given and found.request == example.request
 }
 
 // Takes examples that must all get the same reply.
 pub fn find_among(rivals: [Example]) -> List<Contradiction> {
   claim every reply: Value {
     if every example in rivals { satisfies(reply, example.reply) } { result.is_empty() }
+  }
+
+  claim every each in result {
+    (any example in rivals { is_about(each, example) }) and every side in each.expectations {
+      any example in rivals { example.id == side.example }
+    }
   }
 
   search(rivals.map(example => Demand { example, shape: example.reply }), [])
@@ -40,6 +91,8 @@ fn search(demands: [Demand], path: [Step]) -> List<Contradiction> {
   claim every found: Value {
     if meets_all(found, demands) { result.is_empty() }
   }
+
+  claim every each in result { is_among(each, demands) }
 
   if demands.size < 2 or demands.all(demand => accepts_null(demand.shape)) { return [] }
 
@@ -70,6 +123,8 @@ fn search_fields(demands: [Demand], path: [Step]) -> List<Contradiction> {
   claim every found: Value {
     if meets_all(found, demands) and found is :object(_) { result.is_empty() }
   }
+
+  claim every each in result { is_among(each, demands) }
 
   required = required_names(demands)
   var out = List<Contradiction>()
@@ -106,6 +161,8 @@ fn field_demands(demands: [Demand]) -> Map<Text, List<Demand>> {
     }
   }
 
+  claim every _, inner in result { come_from(inner, demands) }
+
   var by_name = Map<Text, List<Demand>>()
   for demand in demands {
     for field in fields_of(demand.shape) {
@@ -123,6 +180,8 @@ fn search_items(demands: [Demand], size: Size, path: [Step]) -> List<Contradicti
     }
   }
 
+  claim every each in result { is_among(each, demands) }
+
   var out = List<Contradiction>()
   for index in 0..size {
     out.append(search(item_demands(demands, index), path + [Step.item(index)]))
@@ -137,6 +196,8 @@ fn item_demands(demands: [Demand], index: Size) -> List<Demand> {
       meets_all(items[index], result)
     }
   }
+
+  claim come_from(result, demands)
 
   var inner = List<Demand>()
   for demand in demands {
@@ -203,5 +264,18 @@ spec fn has_field(members: Map<Text, Value>, field: Field) -> Bool {
     satisfies(member, field.shape)
   } else {
     not field.is_required
+  }
+}
+
+// Whether the contradiction speaks only of the examples that make these demands.
+spec fn is_among(found: Contradiction, demands: [Demand]) -> Bool {
+  (any demand in demands { is_about(found, demand.example) }) and every side in found.expectations {
+    any demand in demands { demand.example.id == side.example }
+  }
+}
+
+spec fn come_from(inner: [Demand], outer: [Demand]) -> Bool {
+  every demand in inner {
+    any source in outer { identical(demand.example, source.example) }
   }
 }
