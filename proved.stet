@@ -2,7 +2,7 @@
 
 import ./contracts { Contract, Report }
 import ./src/contract { all_examples }
-import ./src/contradictions { are_real }
+import ./src/contradictions { are_complete, are_real }
 import ./src/matching { mismatches }
 import ./src/path { Step, path_text }
 import ./src/report { examples_of }
@@ -141,8 +141,9 @@ pub fn verify_any_provider(all: [Contract]) -> Report {
     }
   }
 
-  // Examples are called contradictory only if no reply could satisfy them all.
+  // Examples are called contradictory exactly when no reply could satisfy them all.
   claim are_real(result.contradictions, examples)
+  claim are_complete(result.contradictions, examples)
 
   // No contract mentions an unused field, whatever became of its examples.
   claim every field, _ in result.unused {

@@ -1,11 +1,13 @@
 // Finds expectations that no reply could meet together. It compares all the examples for a request
 // at once, since three may be impossible together although any two of them could be met.
 
+part proofs/contradictions
+
 import ./contract { Example, ExampleId }
-import ./outline { Outline, combine, fits, outline_of }
+import ./outline { Outline, combine, fits, narrowing_still_settles, outline_of, settles }
 import ./path { Step, path_text }
-import ./shape { Field, Shape, satisfies }
-import ./value { Value }
+import ./shape { Field, Shape, is_possible, satisfies }
+import ./value { Scalar, Value }
 
 pub data Expectation { example: ExampleId, expected: Text }
 
@@ -18,21 +20,19 @@ data Demand { example: read Example, shape: read Shape }
 
 pub fn find(examples: [Example]) -> List<Contradiction> {
   claim are_real(result, examples)
+  claim are_complete(result, examples)
 
+  groups = examples.group_by(example => (copy example.given, copy example.normal_request))
   var found = List<Contradiction>()
-  for key, rivals in examples.group_by(
-    example => (copy example.given, copy example.normal_request)
-  ) {
+  for key, rivals in groups {
     invariant are_real(found, examples)
-
-    prove every rival in rivals { rival.given == key.0 and rival.normal_request == key.1 }
-    prove every rival in rivals {
-      any example in examples { identical(example, rival) }
+    invariant every example in examples {
+      _rest.has((example.given, example.normal_request))
+        or is_accounted_for(example, found, examples)
     }
 
     among = find_among(rivals)
-    prove every rival in rivals { among.is_empty() or not has_common_reply(rival, examples) }
-    prove are_real(among, examples)
+    proof group_is_judged(key.0, key.1, rivals, among, examples)
     found.append(among)
   }
 
@@ -49,6 +49,22 @@ pub spec fn are_real(found: [Contradiction], examples: [Example]) -> Bool {
         and every side in each.expectations {
           any other in examples { other.id == side.example and are_rivals(other, example) }
         }
+    }
+  }
+}
+
+// Whether there's a contradiction for each request and condition whose examples no reply could
+// satisfy.
+pub spec fn are_complete(found: [Contradiction], examples: [Example]) -> Bool {
+  every example in examples { is_accounted_for(example, found, examples) }
+}
+
+spec fn is_accounted_for(example: Example, found: [Contradiction], examples: [Example]) -> Bool {
+  if (every other in examples {
+    if are_rivals(other, example) { is_possible(other.reply) }
+  }) and not has_common_reply(example, examples) {
+    any each in found {
+      any other in examples { are_rivals(other, example) and is_about(each, other) }
     }
   }
 }
@@ -76,10 +92,9 @@ pub fn find_among(rivals: [Example]) -> List<Contradiction> {
     if every example in rivals { satisfies(reply, example.reply) } { result.is_empty() }
   }
 
-  claim every each in result {
-    (any example in rivals { is_about(each, example) }) and every side in each.expectations {
-      any example in rivals { example.id == side.example }
-    }
+  claim every each in result { names_only(each, rivals) }
+  claim if result.is_empty() and every example in rivals { is_possible(example.reply) } {
+    can_all_be_satisfied(rivals)
   }
 
   search(rivals.map(example => Demand { example, shape: example.reply }), [])
@@ -93,10 +108,15 @@ fn search(demands: [Demand], path: [Step]) -> List<Contradiction> {
   }
 
   claim every each in result { is_among(each, demands) }
+  claim if result.is_empty() and are_possible(demands) { can_meet(demands) }
 
-  if demands.size < 2 or demands.all(demand => accepts_null(demand.shape)) { return [] }
+  if demands.size < 2 or demands.all(demand => accepts_null(demand.shape)) {
+    proof null_meets_those_that_accept_it(demands)
+    return []
+  }
 
   outline = shared_outline(demands) else return [contradiction(demands, path)]
+  proof meets_by_outline(demands, outline)
   match outline {
     :object => search_fields(demands, path)
     :list_of_exactly(size) => search_items(demands, size, path)
@@ -113,8 +133,26 @@ fn shared_outline(demands: [Demand]) -> Outline? {
     }
   }
 
+  claim if result is some(outline) { settles_all(outline, demands) }
+  claim if result is some(outline) and are_possible(demands) {
+    any found: Value { fits(found, outline) }
+  }
+
   var outline = Outline.anything
-  for demand in demands { outline = try combine(outline, outline_of(demand.shape)) }
+  prove fits(null, outline)
+  for at, demand in demands {
+    invariant settles_all(outline, demands[..at])
+    invariant if are_possible(demands) {
+      any found: Value { fits(found, outline) }
+    }
+
+    spec before = outline
+    outline = try combine(outline, outline_of(demand.shape))
+    prove every earlier in demands[..at] { settles(outline, earlier.shape) } by {
+      narrowing_still_settles(before, earlier.shape)
+    }
+  }
+
   outline
 }
 
@@ -125,12 +163,24 @@ fn search_fields(demands: [Demand], path: [Step]) -> List<Contradiction> {
   }
 
   claim every each in result { is_among(each, demands) }
+  claim if result.is_empty() and are_possible(demands) and settles_all(:object, demands) {
+    can_meet(demands)
+  }
 
   required = required_names(demands)
+  by_name = field_demands(demands)
   var out = List<Contradiction>()
-  for name, inner in field_demands(demands) {
+  for name, inner in by_name {
+    invariant if out.is_empty() and are_possible(demands) {
+      every done, needs in by_name {
+        if required.has(done) and not _rest.has(done) { can_meet(needs) }
+      }
+    }
+
     if required.has(name) { out.append(search(inner, path + [Step.field(name)])) }
   }
+
+  proof some_object_meets(demands, required, by_name)
 
   out
 }
@@ -141,6 +191,8 @@ fn required_names(demands: [Demand]) -> Set<Text> {
       every name in result { members.has(name) }
     }
   }
+
+  claim has_required_names(result, demands)
 
   var names = Set<Text>()
   for demand in demands {
@@ -162,6 +214,10 @@ fn field_demands(demands: [Demand]) -> Map<Text, List<Demand>> {
   }
 
   claim every _, inner in result { come_from(inner, demands) }
+  claim has_fields(result, demands)
+  claim if are_possible(demands) {
+    every _, inner in result { are_possible(inner) }
+  }
 
   var by_name = Map<Text, List<Demand>>()
   for demand in demands {
@@ -181,9 +237,16 @@ fn search_items(demands: [Demand], size: Size, path: [Step]) -> List<Contradicti
   }
 
   claim every each in result { is_among(each, demands) }
+  claim if result.is_empty() and are_possible(demands) {
+    every index in 0..size { can_fill(demands, index) }
+  }
 
   var out = List<Contradiction>()
   for index in 0..size {
+    invariant if out.is_empty() and are_possible(demands) {
+      every done in 0..index { can_fill(demands, done) }
+    }
+
     out.append(search(item_demands(demands, index), path + [Step.item(index)]))
   }
 
@@ -198,6 +261,10 @@ fn item_demands(demands: [Demand], index: Size) -> List<Demand> {
   }
 
   claim come_from(result, demands)
+  claim if are_possible(demands) { are_possible(result) }
+  claim every item: Value {
+    if meets_all(item, result) { suits_all(item, index, demands) }
+  }
 
   var inner = List<Demand>()
   for demand in demands {
@@ -218,6 +285,11 @@ fn fields_of(shape: Shape) -> [Field] {
     }
   }
 
+  claim identical(result, named_fields(shape))
+  claim if is_possible(shape) {
+    every field in result { is_possible(field.shape) }
+  }
+
   match shape {
     :object(fields) => fields
     :nullable(inner) => fields_of(inner)
@@ -234,6 +306,12 @@ fn item_of(shape: Shape, index: Size) -> read Shape? {
       satisfies(items[index], inner)
     }
   }
+
+  claim every item: Value {
+    suits(item, index, shape) == (result is not some(inner) or satisfies(item, inner))
+  }
+
+  claim if is_possible(shape) and result is some(inner) { is_possible(inner) }
 
   match shape {
     :items(shapes) => shapes.get(index)

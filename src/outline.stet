@@ -1,7 +1,7 @@
 // What a shape needs of a value that isn't null, leaving out what it needs of the value's contents.
 // Any number of outlines can be combined into one.
 
-import ./shape { Kind, Shape, is_of_kind, satisfies }
+import ./shape { Kind, Shape, is_of_kind, is_possible, satisfies }
 import ./value { Scalar, Value }
 
 pub type Outline =
@@ -15,6 +15,14 @@ pub type Outline =
 pub fn outline_of(shape: Shape) -> Outline {
   claim every found: Value {
     if satisfies(found, shape) and not found.is_null() { fits(found, result) }
+  }
+
+  claim every narrow: Outline {
+    if is_within(narrow, result) { settles(narrow, shape) }
+  }
+
+  claim if is_possible(shape) {
+    any found: Value { fits(found, result) }
   }
 
   match shape {
@@ -34,11 +42,15 @@ pub fn combine(a: Outline, b: Outline) -> Outline? {
     (fits(found, a) and fits(found, b)) == (result is some(both) and fits(found, both))
   }
 
+  claim if result is some(both) {
+    (both == a or both == b) and is_within(both, a) and is_within(both, b)
+  }
+
   if is_within(a, b) { a } else if is_within(b, a) { b } else { none }
 }
 
 // Two outlines never partly overlap: either one is within the other, or they share no value.
-fn is_within(narrow: Outline, wide: Outline) -> Bool {
+pub fn is_within(narrow: Outline, wide: Outline) -> Bool {
   match (narrow, wide) {
     (_, :anything) | (:kind(:integer), :kind(:number)) => true
     (:exact(scalar), :kind(kind)) => is_of_kind(scalar.type, kind)
@@ -55,5 +67,24 @@ pub spec fn fits(found: Value, outline: Outline) -> Bool {
     :object => found is :object(_)
     :list_of_exactly(size) => found is :list(items) and items.size == size
     :list_of_at_least(min) => found is :list(items) and items.size >= min
+  }
+}
+
+// Whether a value with this outline has all that the shape needs, apart from what's inside it.
+pub spec fn settles(outline: Outline, shape: Shape) -> Bool {
+  match shape {
+    :anything => true
+    :exact(scalar) => is_within(outline, :exact(scalar))
+    :kind(kind) => is_within(outline, :kind(kind))
+    :object(_) => outline is :object
+    :items(shapes) => outline is :list_of_exactly(size) and size == shapes.size
+    :each(_, min) => is_within(outline, :list_of_at_least(min))
+    :nullable(inner) => settles(outline, inner)
+  }
+}
+
+pub proof fn narrowing_still_settles(outline: Outline, shape: Shape) {
+  claim every narrow: Outline {
+    if is_within(narrow, outline) and settles(outline, shape) { settles(narrow, shape) }
   }
 }

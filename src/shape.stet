@@ -64,3 +64,14 @@ pub spec fn satisfies(found: Value, shape: Shape) -> Bool {
     :nullable(inner) => found.is_null() or satisfies(found, inner)
   }
 }
+
+// Whether each part of the shape could be met, taken by itself. A contract has no way to write a
+// part that couldn't, short of needing more items than a list can hold.
+pub spec fn is_possible(shape: Shape) -> Bool {
+  (any found: Value { satisfies(found, shape) }) and match shape {
+    :anything | :exact(_) | :kind(_) => true
+    :object(fields) => every field in fields { is_possible(field.shape) }
+    :items(shapes) => every inner in shapes { is_possible(inner) }
+    :each(inner, _) | :nullable(inner) => is_possible(inner)
+  }
+}

@@ -6,7 +6,7 @@ import json
 pub type ScalarType = null | boolean | integer | fraction | string
 
 // `spelling` is JSON in its normal form, so 1.0 and 1 have the same one, and nothing is rounded.
-pub data Scalar { type: ScalarType, spelling: Text }
+pub data Scalar { type: ScalarType, spelling: Text } where type is not :null or spelling == "null"
 
 pub type Value =
   | scalar(Scalar)
