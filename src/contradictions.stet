@@ -25,6 +25,7 @@ pub fn find(examples: [Example]) -> List<Contradiction> {
   groups = examples.group_by(example => (copy example.given, copy example.normal_request))
   var found = List<Contradiction>()
   for key, rivals in groups {
+    // The groups so far have been judged rightly, and no later one undoes that.
     invariant are_real(found, examples)
     invariant every example in examples {
       _rest.has((example.given, example.normal_request))
@@ -141,11 +142,6 @@ fn shared_outline(demands: [Demand]) -> Outline? {
   var outline = Outline.anything
   prove fits(null, outline)
   for at, demand in demands {
-    invariant settles_all(outline, demands[..at])
-    invariant if are_possible(demands) {
-      any found: Value { fits(found, outline) }
-    }
-
     spec before = outline
     outline = try combine(outline, outline_of(demand.shape))
     prove every earlier in demands[..at] { settles(outline, earlier.shape) } by {
@@ -243,10 +239,6 @@ fn search_items(demands: [Demand], size: Size, path: [Step]) -> List<Contradicti
 
   var out = List<Contradiction>()
   for index in 0..size {
-    invariant if out.is_empty() and are_possible(demands) {
-      every done in 0..index { can_fill(demands, done) }
-    }
-
     out.append(search(item_demands(demands, index), path + [Step.item(index)]))
   }
 

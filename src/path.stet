@@ -67,11 +67,7 @@ pub proof fn different_paths_never_look_alike(a: [Step], b: [Step]) {
   claim if spelling(a) == spelling(b) { a == b }
 
   first_byte(a)
-  first_byte(b)
-  if spelling(a) == spelling(b) {
-    prove dotted(a) == dotted(b)
-    dotted_reads_one_way(a, b)
-  }
+  if spelling(a) == spelling(b) { dotted_reads_one_way(a, b) }
 }
 
 pub proof fn only_path_with_its_text(path: [Step]) {

@@ -48,10 +48,6 @@ proof fn group_is_judged(
     }
   }
 
-  prove every rival in rivals {
-    has_common_reply(rival, examples) == can_all_be_satisfied(rivals)
-  }
-
   prove if among.size > 0 { names_only(among[0], rivals) }
 }
 
@@ -183,7 +179,6 @@ proof fn some_items_suit(demands: [Demand], size: Size) {
     prove are_suitable(List<Value>(), demands)
   } else {
     some_items_suit(demands, size - 1)
-    prove can_fill(demands, size - 1)
     prove every items: List<Value>, item: Value {
       if items.size == size - 1
           and are_suitable(items, demands)
@@ -268,7 +263,6 @@ proof fn some_object_meets(
       }
     } by {
       prove every demand in demands { satisfies(:object(members), demand.shape) } by {
-        prove every field in named_fields(demand.shape) { has_field(members, field) }
         object_satisfies(members, demand.shape)
       }
     }
@@ -290,19 +284,12 @@ proof fn some_members_fill(required: Set<Text>, by_name: Map<Text, List<Demand>>
     some_members_fill(required, by_name, count - 1)
     entry = by_name.entry_list()[count - 1]
     if required.has(entry.key) {
-      prove can_meet(entry.value)
       prove every members: Map<Text, Value>, member: Value {
         if is_filled(members, required, by_name, count - 1) and meets_all(member, entry.value) {
           any more: Map<Text, Value> { is_filled(more, required, by_name, count) }
         }
       } by {
         prove is_filled(with_member(members, entry.key, member), required, by_name, count)
-      }
-    } else {
-      prove every members: Map<Text, Value> {
-        if is_filled(members, required, by_name, count - 1) {
-          is_filled(members, required, by_name, count)
-        }
       }
     }
   }

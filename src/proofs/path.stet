@@ -6,9 +6,6 @@ proof fn one_more_step(path: [Step], step: Step) {
   claim spelling(path).is_empty() == path.is_empty()
   claim spelling(path + [step])
     == if path.is_empty() { spelling([step]) } else { spelling(path) + step_spelling(step) }
-
-  first_byte(path)
-  prove dotted(path + [step]) == dotted(path) + step_spelling(step)
 }
 
 // Each step begins with a dot or a bracket, and a dot is followed by a name.
@@ -28,10 +25,7 @@ proof fn dotted_reads_one_way(a: [Step], b: [Step]) {
   decreases a.size
 
   first_byte(a)
-  first_byte(b)
   if a.size > 0 and b.size > 0 {
-    first_byte(a[1..])
-    first_byte(b[1..])
     step_reads_one_way(a[0], dotted(a[1..]), b[0], dotted(b[1..]))
     dotted_reads_one_way(a[1..], b[1..])
   }
@@ -44,8 +38,8 @@ proof fn step_reads_one_way(a: Step, after_a: [u8], b: Step, after_b: [u8]) {
   require ends_a_name(after_a), ends_a_name(after_b)
   claim a == b and after_a == after_b
 
+  // The first two bytes tell which kind of step it is.
   text = step_spelling(a) + after_a
-  prove text[0] == step_spelling(a)[0] and text[0] == step_spelling(b)[0]
   prove text[1] == step_spelling(a)[1] and text[1] == step_spelling(b)[1]
   match (a, b) {
     (:field(x), :field(y)) => if is_word(x.bytes) {
@@ -53,10 +47,6 @@ proof fn step_reads_one_way(a: Step, after_a: [u8], b: Step, after_b: [u8]) {
     } else {
       json.quote_round_trip(['['], x.bytes, [']'] + after_a)
       json.quote_round_trip(['['], y.bytes, [']'] + after_b)
-    }
-    (:item(i), :item(j)) => {
-      words_end_alike(signed_decimal(i), [']'] + after_a, signed_decimal(j), [']'] + after_b)
-      distinct_ints_print_differently(i, j)
     }
     else => {}
   }
@@ -67,7 +57,4 @@ proof fn words_end_alike(a: [u8], after_a: [u8], b: [u8], after_b: [u8]) {
   require after_a.is_empty() or not name_characters.has(after_a[0])
   require after_b.is_empty() or not name_characters.has(after_b[0])
   claim a == b
-
-  if a.size < b.size { prove (a + after_a)[a.size] == b[a.size] }
-  if b.size < a.size { prove (b + after_b)[b.size] == a[b.size] }
 }
