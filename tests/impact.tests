@@ -58,6 +58,7 @@ test "a mistaken question isn't answered with nobody" {
   field = each("Id", "lines.cents", "lines[0].cents", "lines[]", "")
   expect shop().who_relies_on(field) fails UnknownField { .. }
   expect broken_by(field, :removed) fails UnknownField { .. }
+  expect "{UnknownField { field: "Id" }}" == "no contract or reply has the field Id"
   expect broken_by("id", :becomes("seven")) fails json.Error { .. }
   expect broken_by("fax", :becomes("seven")) fails json.Error { .. }
 }

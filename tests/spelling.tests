@@ -31,6 +31,15 @@ test "a field with a similar name is an extra, which breaks nobody and is unused
   expect report.unused.size == lookalikes.size - 1
 }
 
+test "a field can be asked about by the path that the report gives it" {
+  name = each(lookalikes)
+  [path] = verify_reply([contract("a", "\{}")], object_with(name, "7")).unused.keys()
+    else panic("the reply has one field")
+  report =
+    verify_reply(lookalikes.map(other => contract("needs {other}", needing(other, "7"))), "null")
+  expect report.who_would_break(path, :removed).map(example => example.caller) == ["needs {name}"]
+}
+
 test "a reply's $ref meets $$ref, and its markers are only names" {
   all = [contract("a", `{"$$ref": 1, "$$kind": "string"}`)]
   expect verify_reply(all, `{"$ref": 1, "$kind": "string"}`).passed()

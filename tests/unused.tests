@@ -49,3 +49,9 @@ test "each unused field has the first example whose reply had it" {
     ("b", ExampleId { caller: "mobile", name: "it" }),
   ])
 }
+
+test "unused fields are listed down to 100 levels" {
+  depth = each(99, 100, 101)
+  found = unused([contract("a", "\{}")], `{"a":`.repeat(depth) + "1" + "}".repeat(depth))
+  expect found == List.filled_by(min(depth, 100), i => "a" + ".a".repeat(i))
+}

@@ -101,3 +101,31 @@ test "a provider may use ports, and fail in several ways" {
 }
 
 test "a run that checks nothing doesn't pass" { expect not verify_reply([], "1").passed() }
+
+test "a list needs its least number of items, and no more" {
+  least = each(1, 3, 1000)
+  all = [contract("a", "\{\"$each\": 1, \"$min\": {least}}")]
+  size = each(least - 1, least, least + 1)
+  reply = "[" + List.filled(size, "1").join(",") + "]"
+  expect verify_reply(all, reply).passed() == (size >= least)
+}
+
+test "nothing but null passes for null" {
+  shape = each("null", `{"$nullable": 1}`)
+  replies = ["null", "false", "0", `""`, `"null"`, "[]", "[null]", "\{}"]
+  expect replies.filter(reply => verify_reply([contract("a", shape)], reply).passed()) == ["null"]
+}
+
+test "a reply that's nearly JSON isn't verified, even where nobody looks" {
+  deep = "[".repeat(200) + "oops" + "]".repeat(200)
+  reply = each(
+    "\{},",
+    "\{} \{}",
+    `{"x": 1,}`,
+    `{"x": 1 /* a */}`,
+    `{"x": NaN}`,
+    `{x: 1}`,
+    "\{\"x\": {deep}}",
+  )
+  expect verdicts(verify_reply([contract("a", "\{}")], reply)) is [:not_json(_)]
+}
