@@ -97,27 +97,27 @@ about one that no contract or reply has fails with `UnknownField`, so a typo isn
 
 ## What's proved, and what's tested
 
-These are proved of contracts and replies once they've been read, and of a provider that may answer
-or fail in any way, with an Int as its state:
-- Fields that an example doesn't name, at any depth, never make it fail. A required field that's
-  missing, at any depth, always does.
-- A reply has no mismatches exactly when it has what the example needs, as `satisfies` in
-  src/shape.stet defines that.
-- Every example is in the report. It's verified only if its own starting condition was set up, and
-  the provider answered its request with a reply that has what it needs. Every other example is
-  among its caller's failures, and then the report doesn't pass.
-- A field is listed as unused only if no contract mentions it or anything beneath it.
-- No contradiction is found among examples that one reply could satisfy.
-- If removing or replacing a field could spoil a reply for an example, the check behind
-  `who_would_break` says so.
+The proofs start from contracts and replies that have been read. Those about `verify` are for a
+provider that may answer or fail in any way, with an Int as its state. They all cover calls that
+return, and don't rule out a panic.
 
-These are only tested, most of them against a plain model in tests/model.tests:
-- Reading contracts and replies, which includes telling a value's kind and when two are equal.
-- That every contradiction and every unused field is found, and which examples count as having the
-  same request.
-- Looking a field up by its path, that different paths never look alike, `who_relies_on`, and that
-  `who_would_break` names nobody who wouldn't break.
-- The places and wording in a report.
+| Proved | Where the proof stops |
+|-|-|
+| A reply has no mismatches exactly when it has what the example needs. | "What it needs" is `satisfies` in src/shape.stet. That shares its tests for a kind and for null with the code, and those are only tested. |
+| Fields that an example doesn't name, at any depth, never make it fail. A required field that's missing, at any depth, always does. | That reading a reply keeps its fields and their names is only tested. |
+| Every example is in the report. One whose starting condition isn't set up is never sent or verified. Every other is sent once, with the state that its own condition gave, and is verified exactly when the reply to that call can be read and has what it needs. | Which replies can be read, and which verdict a failure gets, are only tested. |
+| A caller's failures are just its own examples that weren't verified. A report with any failure or contradiction doesn't pass. | Their order is only tested. |
+| A field is listed as unused only if no contract mentions it or anything beneath it. Different paths never look alike. | That every unused field is listed, with the first example that had it, is only tested. |
+| The report has a contradiction for a request and a condition only if no reply could satisfy all their examples, and it names no other examples. | Which requests mean the same is only tested. |
+| If no reply could satisfy them all, the report has a contradiction for them. | It supposes that each part of each example could be met by itself. That's only tested of contracts, and isn't so of a `$min` above 2^48. That every place is listed, with its path and everyone who expects something there, is only tested. |
+| `who_would_break` names every example for which the change could spoil a reply, and only examples that mention the field. | That it leaves out one that mentions the field but wouldn't break is only tested. |
+| `who_relies_on` names just the examples that mention the field. Both questions get an answer for every field that a contract mentions, if any new value can be read. | That an unused field gets "nobody", and a misspelled one `UnknownField`, is only tested. |
+
+Reading contracts, requests and replies is only tested, and so is a report's wording:
+- tests/model.tests compares the whole package with a plain model, on replies two levels deep. It
+  has several callers, requests and conditions, and fields that become values, lists or objects.
+- tests/spelling.tests tries names and strings that differ only in case, spaces, a `$` or an accent.
+- tests/requests.tests checks what the provider is sent, and which requests count as the same.
 
 test/large.stet runs 20,000 examples, an object of 200,000 fields and a list of 200,000 items. Each
 takes about a second or less.
