@@ -98,3 +98,9 @@ test "half a surrogate pair is still allowed in a value, and in the name of an e
   expect verify_reply(all, `{"\ud83d\ude00": "\ud83d", "\ud83d": 1, "\ufffd": 2}`).passed()
   expect not verify_reply(all, `{"\ud83d\ude00": "\ud83e"}`).passed()
 }
+
+test "half a surrogate pair doesn't get an example verified under another condition" {
+  source =
+    `{"caller": "a", "examples": [{"name": "it", "given": "\ud83d", "request": 1, "reply": 1}]}`
+  expect Contract.parse(source) fails json.Error { path: "examples[0].given", .. }
+}
