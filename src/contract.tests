@@ -43,3 +43,44 @@ test "the deepest shape that a contract can have is checked all the way down" {
   expect matching.mismatches(value.parse(nested.replace("1", "2")), shape).size == 1
   expect with_examples(example.replace("[1]", "[[1]]")) fails json.Error { cause: :too_deep, .. }
 }
+
+// Parts of a JSON string, with those that a reader is likeliest to change.
+table Piece   | json: Str {
+  letter      | "a"
+  space       | " "
+  nul         | `\u0000`
+  backslash   | `\\`
+  like_a_half | "ud83d"
+  high_half   | `\ud83d`
+  low_half    | `\uDE00`
+  replacement | `\ufffd`
+}
+
+type Slot = caller | name | given | field
+
+test "each name in a contract is read as just what it says, or refused if no Text can say that" {
+  slot = each(Slot.all)
+  written = "\"{each(Piece.all).json}{each(Piece.all).json}{each(Piece.all).json}\""
+  template = `{"caller": "<caller>", "examples": [`
+    + `{"name": "<name>", "given": "<given>", "request": 1, "reply": {"<field>": 1}}]}`
+  source = template.replace("\"<{slot.name}>\"", written)
+
+  // A field's name may be refused for U+FFFD too, since a reply's names are read less strictly.
+  closest = json.unquote(written) else panic("it's a JSON string")
+  is_exact = json.normalize(json.quote(closest)) == json.normalize(written)
+  contract = Contract.parse(source) catch _ {
+    expect not is_exact or (slot is :field and closest.contains("\u{fffd}"))
+    return
+  }
+
+  [example] = contract.examples else panic("there's one")
+  :object([field]) = example.reply else panic("it needs one field")
+  name = match slot {
+    :caller => example.id.caller
+    :name => example.id.name
+    :given => example.given
+    :field => field.name
+  }
+
+  expect json.normalize(json.quote(name)) == json.normalize(written)
+}
