@@ -26,7 +26,8 @@
   is one that gives two examples the same name.
 - Names and strings are compared character by character, so case, spaces and accents all count.
 - A contract is refused if it needs a field whose name has U+FFFD or half a surrogate pair in it.
-  In a reply's names those are all read as U+FFFD, so they can't be told apart.
+  In a reply's names those are all read as U+FFFD, so they can't be told apart. It's also refused
+  for half a pair in its caller, an example's name or a condition.
 - A caller may have several contracts, and its failures are listed together. A contract may have no
   examples.
 - Needing `{"$kind": "object"}`, `"list"` or `"any"` mentions that field, and none inside it.

@@ -32,7 +32,7 @@ pub type Contract { pub readonly caller: Text, internal readonly examples: List<
 pub fn Contract.parse(source: [u8]) -> Contract fails json.Error {
   document = json.parse_with(source, json.Options { max_depth: value.max_contract_depth })
   document.root().deny_unknown_names(["caller", "examples"])
-  caller = document.at("caller").text(min: 1)
+  caller = read_name(document.at("caller"))
 
   var examples = List<Example>(), names = Set<Text>()
   for node in document.at("examples").items() {
@@ -49,16 +49,27 @@ pub fn Contract.parse(source: [u8]) -> Contract fails json.Error {
 
 fn read_example(node: json.Node, caller: Str) -> Example fails json.Error {
   node.deny_unknown_names(["name", "given", "request", "reply"])
-  name = node.at("name").text(min: 1)
+  name = read_name(node.at("name"))
   request = node.get("request") else fail node.at("request").error("is needed")
 
   Example {
     id: ExampleId { caller, name },
-    given: node.at("given").opt_text(min: 1) else default_condition,
+    given: if node.at("given").has_value() {
+      read_name(node.at("given"))
+    } else {
+      default_condition
+    },
     request: request.raw().json(),
     normal_request: json.normalize(request.json()),
     reply: notation.read_shape(node.at("reply")),
   }
+}
+
+// Half a surrogate pair would be read as U+FFFD, and so be taken for another name.
+fn read_name(node: json.Node) -> Text fails json.Error {
+  name = node.text(min: 1)
+  if json.has_lone_surrogate(node.json()) { fail node.error("can't have half a surrogate pair") }
+  name
 }
 
 // Lists the examples in the order that they're replayed and reported.
