@@ -51,3 +51,9 @@ test "a report says why an example got no reply to compare" {
     "the reply must be JSON, but has a syntax error at byte 0",
   ]
 }
+
+test "a batch request that callers disagree about at every item isn't repeated for each" {
+  ids = "[" + List.filled_by(500, i => "{1000 + i}").join(",") + "]"
+  all = [contract("billing", ids, request: ids), contract("mobile", `{"$each": "x"}`, request: ids)]
+  expect "{verify_reply(all, ids)}".count(ids) == 1
+}
