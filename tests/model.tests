@@ -2,6 +2,7 @@
 // spec. The replies come from a world that's small enough to try in full.
 
 import contracts { Change, Contract, ExampleId, Report }
+import json
 import ./helpers { contract, verify_reply }
 
 table Atom | json: Str | kinds: Str {
@@ -337,5 +338,23 @@ test "a request and a condition have a contradiction exactly when no reply suits
     sides = each.expectations.map(side => exchanges[position_of(side.example)])
     expect sides.size >= 2 and sides.all(side => side.is_rival_of(sides[0]))
     expect each.given == sides[0].given.name and each.request == sides[0].request.json
+  }
+}
+
+// A request or a condition may be as long as a reply, so a copy for each place would be too many.
+test "a request and its condition are reported once, however many places are in dispute" (
+  levels: [Level; 2],
+  exchanges: [Exchange; 10],
+) {
+  report = verify_reply(contracts_of(exchanges, levels), "null")
+  subjects = report.contradictions.map(each => (copy each.given, json.normalize(each.request)))
+  expect Set.of(subjects).size == subjects.size
+
+  // No condition is known here, so each example's failure names its own.
+  text = "{report}"
+  expect Request.all.sum(request => text.count(request.json)) == subjects.size
+  for given in Condition.all {
+    expect text.count(json.quote(given.name))
+      == exchanges.count(each => each.given == given) + subjects.count(each => each.0 == given.name)
   }
 }
