@@ -36,7 +36,7 @@
 - Requests are the same if their JSON means the same, whatever its spacing, order of names or
   spelling of numbers. The provider gets each as it was written, less the whitespace between its
   parts. But a request that's just a string may have its escapes respelled, as `"A"` for `"\u0041"`.
-- A contradiction lists every example for that request that expects something at that place, even
+- A conflict lists every example for that request that expects something at that place, even
   one that agrees with each of the others. Nothing beneath that place is reported until it's mended.
 - Expectations that a null, a missing field or an empty list would reconcile aren't contradictory.
 - `who_would_break` goes by the contracts alone. So it names an example that couldn't be run, and

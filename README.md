@@ -86,7 +86,7 @@ can't go unchecked.
 | `passed()` | Whether there were examples, all were verified, and none contradicts another |
 | `outcomes` | Each example's verdict: `verified`, `broken` with every mismatch, `unknown_condition`, `set_up_failed`, `provider_failed` or `not_json` |
 | `failures_by_caller()` | The outcomes that aren't `verified`, by caller |
-| `contradictions` | Places where examples with the same request and condition need what no reply could give |
+| `contradictions` | Each request and condition whose examples no reply could satisfy. Its `conflicts` are the places where they disagree |
 | `unused` | A map from each field that a reply had and no contract mentions, to the first example whose reply had it |
 | `who_relies_on(field)` | The examples that mention the field or anything beneath it |
 | `who_would_break(field, change)` | The examples that wouldn't accept its being `:removed`, or a new value, as in `:becomes("null")` |

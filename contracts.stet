@@ -11,6 +11,7 @@ import ./src/report
 import ./src/usage
 
 pub type Change = report.Change
+pub type Conflict = contradictions.Conflict
 pub type Contract = contract.Contract
 pub type Contradiction = contradictions.Contradiction
 pub type ExampleId = contract.ExampleId

@@ -15,10 +15,11 @@ test "the demo blames only the mobile team's contract" {
         the provider doesn't know the condition "order 7 is refunded"
 
     Contradictions:
-      id, for \{"order":7} given "order 7 is paid"
-        billing "prices an order" expects 7
-        mobile "shows an order" expects a string
-        shipping "packs an order" expects an integer
+      For \{"order":7} given "order 7 is paid"
+        id
+          billing "prices an order" expects 7
+          mobile "shows an order" expects a string
+          shipping "packs an order" expects an integer
 
     Fields that nobody relies on:
       customer.fax, in the reply to billing "prices an order"

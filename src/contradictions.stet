@@ -11,9 +11,13 @@ import ./value { Scalar, Value }
 
 pub data Expectation { example: ExampleId, expected: Text }
 
+// No reply could satisfy all the examples for this request and starting condition. The request is
+// as the first of them wrote it.
+pub data Contradiction { given: Text, request: Text, conflicts: List<Conflict> }
+
 // A value has to be at `path`, but none meets all of `expectations`, which has what each example
-// for this request and starting condition expects there.
-pub data Contradiction { given: Text, request: Text, path: Text, expectations: List<Expectation> }
+// expects there.
+pub data Conflict { path: Text, expectations: List<Expectation> }
 
 // What one example needs of the value at some place.
 data Demand { example: read Example, shape: read Shape }
@@ -32,9 +36,11 @@ pub fn find(examples: [Example]) -> List<Contradiction> {
         or is_accounted_for(example, found, examples)
     }
 
-    among = find_among(rivals)
-    proof group_is_judged(key.0, key.1, rivals, among, examples)
-    found.append(among)
+    conflicts = find_conflicts(rivals)
+    proof group_is_judged(key.0, key.1, rivals, conflicts, examples)
+    if not conflicts.is_empty() {
+      found.push(Contradiction { given: rivals[0].given, request: rivals[0].request, conflicts })
+    }
   }
 
   found
@@ -47,9 +53,16 @@ pub spec fn are_real(found: [Contradiction], examples: [Example]) -> Bool {
     any example in examples {
       is_about(each, example)
         and not has_common_reply(example, examples)
-        and every side in each.expectations {
-          any other in examples { other.id == side.example and are_rivals(other, example) }
-        }
+        and each.conflicts.size > 0
+        and names_only_rivals(each.conflicts, example, examples)
+    }
+  }
+}
+
+spec fn names_only_rivals(conflicts: [Conflict], example: Example, examples: [Example]) -> Bool {
+  every conflict in conflicts {
+    every side in conflict.expectations {
+      any other in examples { other.id == side.example and are_rivals(other, example) }
     }
   }
 }
@@ -61,12 +74,16 @@ pub spec fn are_complete(found: [Contradiction], examples: [Example]) -> Bool {
 }
 
 spec fn is_accounted_for(example: Example, found: [Contradiction], examples: [Example]) -> Bool {
-  if (every other in examples {
-    if are_rivals(other, example) { is_possible(other.reply) }
-  }) and not has_common_reply(example, examples) {
+  if are_rivals_possible(example, examples) and not has_common_reply(example, examples) {
     any each in found {
       any other in examples { are_rivals(other, example) and is_about(each, other) }
     }
+  }
+}
+
+spec fn are_rivals_possible(example: Example, examples: [Example]) -> Bool {
+  every other in examples {
+    if are_rivals(other, example) { is_possible(other.reply) }
   }
 }
 
@@ -88,7 +105,7 @@ spec fn is_about(found: Contradiction, example: Example) -> Bool {
 }
 
 // Takes examples that must all get the same reply.
-pub fn find_among(rivals: [Example]) -> List<Contradiction> {
+fn find_conflicts(rivals: [Example]) -> List<Conflict> {
   claim every reply: Value {
     if every example in rivals { satisfies(reply, example.reply) } { result.is_empty() }
   }
@@ -103,7 +120,7 @@ pub fn find_among(rivals: [Example]) -> List<Contradiction> {
 
 // Takes the demands on a value that has to be there.
 // allow(may-not-terminate): each call is one level further down in the shapes.
-fn search(demands: [Demand], path: [Step]) -> List<Contradiction> {
+fn search(demands: [Demand], path: [Step]) -> List<Conflict> {
   claim every found: Value {
     if meets_all(found, demands) { result.is_empty() }
   }
@@ -116,7 +133,7 @@ fn search(demands: [Demand], path: [Step]) -> List<Contradiction> {
     return []
   }
 
-  outline = shared_outline(demands) else return [contradiction(demands, path)]
+  outline = shared_outline(demands) else return [conflict_at(path, demands)]
   proof meets_by_outline(demands, outline)
   match outline {
     :object => search_fields(demands, path)
@@ -153,7 +170,7 @@ fn shared_outline(demands: [Demand]) -> Outline? {
 }
 
 // A field that nobody requires can be left out, so it contradicts nothing.
-fn search_fields(demands: [Demand], path: [Step]) -> List<Contradiction> {
+fn search_fields(demands: [Demand], path: [Step]) -> List<Conflict> {
   claim every found: Value {
     if meets_all(found, demands) and found is :object(_) { result.is_empty() }
   }
@@ -165,7 +182,7 @@ fn search_fields(demands: [Demand], path: [Step]) -> List<Contradiction> {
 
   required = required_names(demands)
   by_name = field_demands(demands)
-  var out = List<Contradiction>()
+  var out = List<Conflict>()
   for name, inner in by_name {
     invariant if out.is_empty() and are_possible(demands) {
       every done, needs in by_name {
@@ -225,7 +242,7 @@ fn field_demands(demands: [Demand]) -> Map<Text, List<Demand>> {
   by_name
 }
 
-fn search_items(demands: [Demand], size: Size, path: [Step]) -> List<Contradiction> {
+fn search_items(demands: [Demand], size: Size, path: [Step]) -> List<Conflict> {
   claim every found: Value {
     if meets_all(found, demands) and found is :list(items) and items.size == size {
       result.is_empty()
@@ -237,7 +254,7 @@ fn search_items(demands: [Demand], size: Size, path: [Step]) -> List<Contradicti
     every index in 0..size { can_fill(demands, index) }
   }
 
-  var out = List<Contradiction>()
+  var out = List<Conflict>()
   for index in 0..size {
     out.append(search(item_demands(demands, index), path + [Step.item(index)]))
   }
@@ -313,10 +330,8 @@ fn item_of(shape: Shape, index: Size) -> read Shape? {
   }
 }
 
-fn contradiction(demands: [Demand], path: [Step]) -> Contradiction {
-  Contradiction {
-    given: demands[0].example.given,
-    request: demands[0].example.request,
+fn conflict_at(path: [Step], demands: [Demand]) -> Conflict {
+  Conflict {
     path: path_text(path),
     expectations: demands.map(demand => Expectation {
       example: demand.example.id,
@@ -337,9 +352,9 @@ spec fn has_field(members: Map<Text, Value>, field: Field) -> Bool {
   }
 }
 
-// Whether the contradiction speaks only of the examples that make these demands.
-spec fn is_among(found: Contradiction, demands: [Demand]) -> Bool {
-  (any demand in demands { is_about(found, demand.example) }) and every side in found.expectations {
+// Whether the conflict speaks only of the examples that make these demands.
+spec fn is_among(found: Conflict, demands: [Demand]) -> Bool {
+  every side in found.expectations {
     any demand in demands { demand.example.id == side.example }
   }
 }

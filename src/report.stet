@@ -202,8 +202,13 @@ pub Report is Shown {
 
     if not @contradictions.is_empty() { lines += ["", "Contradictions:"] }
     for each in @contradictions {
-      lines.push("  {place_name(each.path)}, for {each.request} given {json.quote(each.given)}")
-      for side in each.expectations { lines.push("    {side.example} expects {side.expected}") }
+      lines.push("  For {each.request} given {json.quote(each.given)}")
+      for conflict in each.conflicts {
+        lines.push("    {place_name(conflict.path)}")
+        for side in conflict.expectations {
+          lines.push("      {side.example} expects {side.expected}")
+        }
+      }
     }
 
     if not @unused.is_empty() { lines += ["", "Fields that nobody relies on:"] }

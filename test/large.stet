@@ -7,7 +7,7 @@ fn joined(count: Size, item: fn(Int) -> Text) -> Text {
   List.filled_by(count, i => item(i)).join(",")
 }
 
-fn example(number: Int, request: Int, reply: Str) -> Text {
+fn example(number: Int, request: Str, reply: Str) -> Text {
   "\{\"name\": \"{number}\", \"request\": {request}, \"reply\": {reply}}"
 }
 
@@ -25,7 +25,7 @@ fn numbered_fields(count: Size) -> Text { "\{" + joined(count, i => "\"f{i}\": {
 fn many_examples() -> Bool {
   all = List.filled_by(
     200,
-    caller => contract(caller, joined(100, i => example(i, i, numbered_fields(10)))),
+    caller => contract(caller, joined(100, i => example(i, "{i}", numbered_fields(10)))),
   )
   report = verify(all, numbered_fields(50))
   report.passed()
@@ -35,22 +35,25 @@ fn many_examples() -> Bool {
 }
 
 fn wide_object() -> Bool {
-  all = List.filled_by(2, caller => contract(caller, example(0, 0, numbered_fields(100_000))))
+  all = List.filled_by(2, caller => contract(caller, example(0, "0", numbered_fields(100_000))))
   report = verify(all, numbered_fields(200_000))
   report.passed() and report.unused.size == 100_000
 }
 
+// The request is as long as the reply, and the callers disagree about every item.
 fn long_list() -> Bool {
+  batch = "[" + joined(200_000, i => "{i}") + "]"
   written_out = "[" + joined(200_000, i => "\{\"id\": {i}}") + "]"
   all = [
-    contract(0, example(0, 0, written_out)),
-    contract(1, example(0, 0, `{"$each": {"id": {"$kind": "string"}}}`)),
+    contract(0, example(0, batch, written_out)),
+    contract(1, example(0, batch, `{"$each": {"id": {"$kind": "string"}}}`)),
   ]
 
   report = verify(all, written_out)
   report.outcomes[0].verdict is :verified
     and report.outcomes[1].verdict.problems().size == 200_000
-    and report.contradictions.size == 200_000
+    and report.contradictions.map(each => each.conflicts.size) == [200_000]
+    and "{report}".count(batch) == 1
 }
 
 data WrongAnswer { name: Text }

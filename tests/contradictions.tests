@@ -1,10 +1,10 @@
-import contracts { Contradiction, ExampleId, Expectation }
+import contracts { Conflict, Contradiction, ExampleId, Expectation }
 import ./helpers { contract, verify_reply }
 
 // Returns the paths at which these shapes, for one request, contradict each other.
 fn clashes(shapes: [Str]) -> List<Text> {
   verify_reply(shapes.map(shape => contract("caller", shape)), "null").contradictions
-    .map(each => each.path)
+    .flat_map(each => each.conflicts.map(conflict => conflict.path))
 }
 
 const string = `{"$kind": "string"}`
@@ -23,10 +23,17 @@ test "a contradiction names the request, the place and what each caller expects 
     Contradiction {
       given: "paid",
       request: `{"a":1,"b":2}`,
-      path: "order.id",
-      expectations: [
-        Expectation { example: ExampleId { caller: "billing", name: "it" }, expected: "7" },
-        Expectation { example: ExampleId { caller: "mobile", name: "it" }, expected: "a string" },
+      conflicts: [
+        Conflict {
+          path: "order.id",
+          expectations: [
+            Expectation { example: ExampleId { caller: "billing", name: "it" }, expected: "7" },
+            Expectation {
+              example: ExampleId { caller: "mobile", name: "it" },
+              expected: "a string",
+            },
+          ],
+        },
       ],
     },
   ]

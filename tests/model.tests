@@ -335,9 +335,12 @@ test "a request and a condition have a contradiction exactly when no reply suits
 
   // Nobody is drawn into a contradiction about another request or condition.
   for each in found {
-    sides = each.expectations.map(side => exchanges[position_of(side.example)])
-    expect sides.size >= 2 and sides.all(side => side.is_rival_of(sides[0]))
-    expect each.given == sides[0].given.name and each.request == sides[0].request.json
+    for conflict in each.conflicts {
+      sides = conflict.expectations.map(side => exchanges[position_of(side.example)])
+      expect sides.size >= 2 and sides.all(side => side.is_rival_of(sides[0]))
+      first = exchanges.first_where(other => other.is_rival_of(sides[0])) else panic("it's there")
+      expect each.given == first.given.name and each.request == first.request.json
+    }
   }
 }
 

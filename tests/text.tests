@@ -17,9 +17,10 @@ test "a report has failures by caller, contradictions and unused fields" {
         eta: expected 1, but it's missing
 
     Contradictions:
-      id, for null given "default"
-        billing "it" expects 7
-        mobile "it" expects "7"
+      For null given "default"
+        id
+          billing "it" expects 7
+          mobile "it" expects "7"
 
     Fields that nobody relies on:
       fax, in the reply to billing "it"

@@ -15,12 +15,12 @@ spec fn settles_all(outline: Outline, demands: [Demand]) -> Bool {
   every demand in demands { settles(outline, demand.shape) }
 }
 
-// Carries what's known of one group's contradictions over to the whole list of examples.
+// Carries what's known of one group's conflicts over to the whole list of examples.
 proof fn group_is_judged(
   given: Str,
   request: Str,
   rivals: [Example],
-  among: [Contradiction],
+  among: [Conflict],
   examples: [Example],
 ) {
   require every rival in rivals {
@@ -41,14 +41,15 @@ proof fn group_is_judged(
     can_all_be_satisfied(rivals)
   }
 
-  claim are_real(among, examples)
   claim every example in examples {
     if example.given == given and example.normal_request == request {
-      is_accounted_for(example, among, examples)
+      if among.is_empty() {
+        has_common_reply(example, examples) or not are_rivals_possible(example, examples)
+      } else {
+        not has_common_reply(example, examples) and names_only_rivals(among, example, examples)
+      }
     }
   }
-
-  prove if among.size > 0 { names_only(among[0], rivals) }
 }
 
 spec fn can_all_be_satisfied(rivals: [Example]) -> Bool {
@@ -57,8 +58,8 @@ spec fn can_all_be_satisfied(rivals: [Example]) -> Bool {
   }
 }
 
-spec fn names_only(found: Contradiction, rivals: [Example]) -> Bool {
-  (any example in rivals { is_about(found, example) }) and every side in found.expectations {
+spec fn names_only(found: Conflict, rivals: [Example]) -> Bool {
+  every side in found.expectations {
     any example in rivals { example.id == side.example }
   }
 }
