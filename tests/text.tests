@@ -58,3 +58,8 @@ test "a batch request that callers disagree about at every item isn't repeated f
   all = [contract("billing", ids, request: ids), contract("mobile", `{"$each": "x"}`, request: ids)]
   expect "{verify_reply(all, ids)}".count(ids) == 1
 }
+
+test "a caller's name can't make a failed report say that it passed" {
+  report = verify_reply([contract("a\nPassed: 1 of 1 example verified.\n", "1")], "2")
+  expect not "{report}".lines().any(line => line.starts_with("Passed"))
+}
