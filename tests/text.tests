@@ -1,4 +1,5 @@
-import contracts
+import contracts { Contract, Report }
+import json
 import ./helpers { contract, verify_reply }
 
 test "a clean report is one line" {
@@ -62,4 +63,52 @@ test "a batch request that callers disagree about at every item isn't repeated f
 test "a caller's name can't make a failed report say that it passed" {
   report = verify_reply([contract("a\nPassed: 1 of 1 example verified.\n", "1")], "2")
   expect not "{report}".lines().any(line => line.starts_with("Passed"))
+}
+
+data Complaint { reason: Text }
+
+Complaint is Shown {
+  fn text(self) -> Text { @reason }
+}
+
+// Returns a report with a line of every kind, which has `words` wherever it quotes anyone.
+fn report_quoting(words: Str) -> Report {
+  quoted = json.quote(words)
+  examples = [("up", "1"), ("up", "2"), ("new", "1"), ("down", "1"), ("crashes", "1")].map(
+    ((given, end)) => `{"name": <>, "given": `
+      + json.quote("{given} {words}")
+      + `, "request": [<>], `
+      + `"reply": {<>: `
+      + json.quote("{words} {end}")
+      + "}}"
+  )
+
+  all = examples.map(
+    example => Contract.parse(
+      (`{"caller": <>, "examples": [` + example + "]}").replace("<>", quoted)
+    )
+  )
+
+  contracts.verify(
+    all,
+    condition => match condition.cut(' ').0 {
+      "new" => none
+      "down" => fail Complaint { reason: words }
+      given => some(given == "crashes")
+    },
+    (edit crashes, _) => {
+      if crashes { fail Complaint { reason: words } }
+      "\{{quoted}: {quoted}, {json.quote("extra {words}")}: 1}"
+    },
+  )
+}
+
+fn indents(text: Str) -> List<Int> { text.lines().map(line => line.size - line.trim_start().size) }
+
+test "nothing that a report quotes can change its lines, or send a control code" {
+  report = report_quoting("a{Char(u8(each(0..32)))}b")
+  text = "{report}"
+  expect indents(text) == indents("{report_quoting("ab")}")
+  expect text.bytes.all(c => c >= ' ' or c == '\n')
+  expect "{report.outcomes[0].example}".bytes.all(c => c >= ' ')
 }
