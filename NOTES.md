@@ -41,3 +41,5 @@
 - Expectations that a null, a missing field or an empty list would reconcile aren't contradictory.
 - `who_would_break` goes by the contracts alone. So it names an example that couldn't be run, and
   one that needs the field only when an optional parent is there or a list has items.
+- A report's text escapes line breaks and other control characters in a caller's name and in the
+  provider's failures. Its data has them as they were.

@@ -2,6 +2,7 @@
 
 import json
 import ./notation
+import ./printing { on_one_line }
 import ./shape { Shape }
 import ./value
 
@@ -11,7 +12,7 @@ pub const default_condition = "default"
 pub data ExampleId { caller: Text, name: Text }
 
 pub ExampleId is Shown {
-  fn text(self) -> Text { "{@caller} {json.quote(@name)}" }
+  fn text(self) -> Text { "{on_one_line(@caller)} {json.quote(@name)}" }
 }
 
 pub type Example {

@@ -3,6 +3,7 @@
 import json
 import ./contract { Example }
 import ./matching { Mismatch, mismatches }
+import ./printing { on_one_line }
 import ./shape { satisfies }
 import ./value { Value }
 
@@ -21,8 +22,10 @@ pub fn Verdict.problems(self) -> List<Text> {
     :unknown_condition(condition) => [
       "the provider doesn't know the condition {json.quote(condition)}",
     ]
-    :set_up_failed(condition, reason) => ["couldn't set up {json.quote(condition)}: {reason}"]
-    :provider_failed(reason) => ["the provider failed: {reason}"]
+    :set_up_failed(condition, reason) => [
+      "couldn't set up {json.quote(condition)}: {on_one_line(reason)}",
+    ]
+    :provider_failed(reason) => ["the provider failed: {on_one_line(reason)}"]
     :not_json(reason) => ["the reply {reason}"]
   }
 }

@@ -5,6 +5,7 @@ import ./contract { Example, ExampleId }
 import ./contradictions { Contradiction }
 import ./impact { can_spoil }
 import ./path { Step, only_path_with_its_text, path_text, place_name, spelling }
+import ./printing { on_one_line }
 import ./replay { Verdict }
 import ./usage { Sightings, is_mentioned, is_unmentioned, mentions }
 import ./value { Value }
@@ -193,7 +194,7 @@ pub Report is Shown {
     ]
 
     for caller, failures in @failures_by_caller() {
-      lines += ["", "Failures for {caller}:"]
+      lines += ["", "Failures for {on_one_line(caller)}:"]
       for failure in failures {
         lines.push("  {json.quote(failure.example.name)}")
         for problem in failure.verdict.problems() { lines.push("    {problem}") }
