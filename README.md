@@ -107,7 +107,7 @@ return, and don't rule out a panic.
 | Fields that an example doesn't name, at any depth, never make it fail. A required field that's missing, at any depth, always does. | That reading a reply keeps its fields and their names is only tested. |
 | Every example is in the report. One whose starting condition isn't set up is never sent or verified. Every other is sent once, with the state that its own condition gave, and is verified exactly when the reply to that call can be read and has what it needs. | Which replies can be read, and which verdict a failure gets, are only tested. |
 | A caller's failures are just its own examples that weren't verified. A report with any failure or contradiction doesn't pass. | Their order is only tested. |
-| A field is listed as unused only if no contract mentions it or anything beneath it. Different paths never look alike. | That every unused field is listed, with the first example that had it, is only tested. |
+| A field is listed as unused exactly when some reply had it, and no contract mentions it or anything beneath it. Different paths never look alike. | A reply is only read to 100 levels. That each field has the first example that had it is only tested. |
 | The report has a contradiction for a request and a condition only if no reply could satisfy all their examples, and it names no other examples. | Which requests mean the same is only tested. |
 | If no reply could satisfy them all, the report has a contradiction for them. | It supposes that each part of each example could be met by itself. That's only tested of contracts, and isn't so of a `$min` above 2^48. That every place is listed, with its path and everyone who expects something there, is only tested. |
 | `who_would_break` names every example for which the change could spoil a reply, and only examples that mention the field. | That it leaves out one that mentions the field but wouldn't break is only tested. |

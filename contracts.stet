@@ -6,9 +6,11 @@ pub module
 import ./src/contract
 import ./src/contradictions
 import ./src/matching
+import ./src/path { Step }
 import ./src/replay
 import ./src/report
 import ./src/usage
+import ./src/value
 
 pub type Change = report.Change
 pub type Conflict = contradictions.Conflict
@@ -36,6 +38,11 @@ pub fn verify<State: Owned, E: Shown>(
   examples = contract.all_examples(contracts)
   var outcomes = List<Outcome>(), sightings = usage.Sightings.new()
   for example in examples {
+    // The fields that have been seen are just those of the replies so far.
+    invariant every path: List<Step> {
+      sightings.has(path) == any value.parse returned reply { usage.has_field(reply, path) }
+    }
+
     run = replay.replay(example, set_up, respond)
     if run.reply is some(reply) { sightings.add(reply, example.id) }
     outcomes.push(Outcome { example: example.id, verdict: run.verdict })

@@ -7,7 +7,7 @@ import ./src/matching { mismatches }
 import ./src/path { Step, path_text }
 import ./src/report { examples_of }
 import ./src/shape { Shape, satisfies }
-import ./src/usage { is_mentioned, is_unmentioned }
+import ./src/usage { has_field, is_mentioned, is_unmentioned }
 import ./src/value { Value }
 
 // Whether two replies differ only in fields, at any depth, that the shape doesn't name.
@@ -145,15 +145,30 @@ pub fn verify_any_provider(all: [Contract]) -> Report {
   claim are_real(result.contradictions, examples)
   claim are_complete(result.contradictions, examples)
 
-  // No contract mentions an unused field, whatever became of its examples.
+  // Each of the provider's replies is read, and nothing else is.
+  claim after Provider.respond returned text { value.parse(text) called }
+  claim before value.parse(text) { last Provider.respond returned text }
+
+  // An unused field is one that some reply had, and that no contract mentions, whatever became of
+  // its examples.
   claim every field, _ in result.unused {
     any path: List<Step> {
-      field == path_text(path) and not is_mentioned(path, examples)
+      field == path_text(path)
+        and (any value.parse returned reply { has_field(reply, path) })
+        and not is_mentioned(path, examples)
     }
   }
 
   // Nor anything beneath it, however its text is read as a path.
   claim every field, _ in result.unused { is_unmentioned(field, examples) }
+
+  // Every such field is listed.
+  claim every path: List<Step> {
+    if (any value.parse returned reply { has_field(reply, path) })
+        and not is_mentioned(path, examples) {
+      result.unused.has(path_text(path))
+    }
+  }
 
   contracts.verify(
     all,

@@ -11,14 +11,36 @@ pub type Sightings { first_seen_in: Map<List<Step>, ExampleId> }
 
 pub fn Sightings.new() -> Sightings { Sightings { first_seen_in: Map() } }
 
+pub spec fn Sightings.has(self, path: List<Step>) -> Bool { @first_seen_in.has(path) }
+
 pub fn Sightings.add(edit self, reply: Value, example: ExampleId) {
+  claim every path: List<Step> {
+    @has(path) == ((old self).has(path) or has_field(reply, path))
+  }
+
   var path = List<Step>()
   @add_below(reply, edit path, example)
 }
 
 fn Sightings.add_below(edit self, found: Value, edit path: List<Step>, example: ExampleId) {
+  claim path == old path
+  claim every seen: List<Step> {
+    @has(seen)
+      == ((old self).has(seen) or (path.is_prefix_of(seen) and has_field(found, seen[path.size..])))
+  }
+
   match found {
     :object(members) => for name, member in members {
+      invariant path == old path
+      invariant every seen: List<Step> {
+        @has(seen)
+          == ((old self).has(seen)
+            or (path.is_prefix_of(seen)
+              and has_field(found, seen[path.size..])
+              and seen[path.size] is :field(done)
+              and not _rest.has(done)))
+      }
+
       path.push(:field(name))
       if not @first_seen_in.has(path) { @first_seen_in[path] = example }
       @add_below(member, edit path, example)
@@ -30,6 +52,18 @@ fn Sightings.add_below(edit self, found: Value, edit path: List<Step>, example: 
       _ = path.pop()
     }
     :scalar(_) | :unread => {}
+  }
+}
+
+// Whether the value has a field at this path, in any item of each list on the way.
+pub spec fn has_field(found: Value, path: [Step]) -> Bool {
+  step = path.first() else return false
+  match found {
+    :object(members) => step is :field(name)
+      and members.get(name) is some(member)
+      and (path.size == 1 or has_field(member, path[1..]))
+    :list(items) => step is :any_item and any item in items { has_field(item, path[1..]) }
+    :scalar(_) | :unread => false
   }
 }
 
