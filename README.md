@@ -54,7 +54,8 @@ It prints:
     A fraction of a cent would break billing "reads a total"
 
 `set_up` is called afresh for each example. Both functions may use ports, and may fail with any type
-that's `Shown`, which fails just that example. A panic in either ends the run, with no report.
+that's `Shown`, which fails just that example. A panic in either ends the run, with no report. To
+have it fail just its example, call your code inside `tasks.isolated`.
 
 demo/ has a larger program, with three callers' files and a report that has failures in it. Build it
 with `stet build demo/main.stet -o tmp/demo`, and run tmp/demo.

@@ -1,5 +1,7 @@
 import contracts { Report, Verdict }
 import json
+import sim
+import tasks
 import ./helpers { contract, verify_reply }
 
 fn verdicts(report: Report) -> List<Verdict> { report.outcomes.map(outcome => outcome.verdict) }
@@ -100,6 +102,23 @@ test "a provider may use ports, and fail in several ways" {
   expect verdicts(report) is [:provider_failed(_), :verified]
 }
 
+fn respond_or_panic(request: Str) -> Text {
+  if request == "1" { panic("a bug in the provider") }
+  "null"
+}
+
+test "a provider that's isolated fails only the example that it panics on" {
+  sim.allow_panics(1)
+  all = ["1", "2"].map(request => contract("billing", "null", request: request))
+  report = contracts.verify(
+    all,
+    _ => some(0),
+    (edit _, request) => tasks.isolated(() => respond_or_panic(request)),
+  )
+
+  expect verdicts(report) is [:provider_failed(_), :verified]
+}
+
 test "a run that checks nothing doesn't pass" { expect not verify_reply([], "1").passed() }
 
 test "a list needs its least number of items, and no more" {
@@ -108,6 +127,11 @@ test "a list needs its least number of items, and no more" {
   size = each(least - 1, least, least + 1)
   reply = "[" + List.filled(size, "1").join(",") + "]"
   expect verify_reply(all, reply).passed() == (size >= least)
+}
+
+test "an example that needs more items than a list can hold fails, and blames nobody else" {
+  all = [contract("a", "\{\"$each\": 1, \"$min\": {1 << 50}}"), contract("b", "[1]")]
+  expect verdicts(verify_reply(all, "[1]")) is [:broken(_), :verified]
 }
 
 test "nothing but null passes for null" {
