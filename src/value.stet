@@ -31,6 +31,11 @@ pub fn parse(text: Str) -> Value fails json.Error {
 
 // allow(may-not-terminate): the parser leaves whatever is below max_contract_depth unread.
 fn from_node(node: json.Node) -> Value fails json.Error {
+  // A list keeps all of its items, however many it has.
+  claim if succeeds and node.is_parsed() and node.value() is :list(items) {
+    result is :list(kept) and kept.size == items.count()
+  }
+
   match node.value() {
     :list(items) => :list(items.map(item => from_node(item)))
     :object(members) => {
