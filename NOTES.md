@@ -9,6 +9,9 @@
   a least number of items.
 - **When do two expectations contradict each other?** Here, only when they're for the same request
   under the same starting condition, since a provider may rightly answer any others differently.
+- **May two of one caller's contracts have examples with the same name?** Here they may. Both are
+  run, but a report names an example only by its caller and its name, so they look alike in it.
+  The alternative is to refuse them in `verify`, or to give each contract a name.
 
 ## Rules that must always hold
 1. An extra field in a reply never breaks a caller, however deep it is and whatever it holds.
@@ -22,6 +25,11 @@
 ## Other rules
 - A contract's file may nest 100 levels deep. A reply may nest to any depth, but its fields below
   100 levels aren't listed as unused.
+- A reply may begin with a byte order mark. One of 1 GiB or more is `not_json`.
+- A `given` or a `$min` that's null counts as left out. `$min` is written as an integer, so 1.0 is
+  refused.
+- A broken example has a mismatch for every place that's wrong. But if a list that's written out
+  has the wrong length, that's its only mismatch, and its items aren't compared.
 - If a reply repeats a name, its last value counts. A contract that repeats one is refused, and so
   is one that gives two examples the same name.
 - Names and strings are compared character by character, so case, spaces and accents all count.

@@ -85,16 +85,17 @@ can't go unchecked.
 | | |
 |-|-|
 | `passed()` | Whether there were examples, all were verified, and none contradicts another |
-| `outcomes` | Each example's verdict: `verified`, `broken` with every mismatch, `unknown_condition`, `set_up_failed`, `provider_failed` or `not_json` |
+| `outcomes` | Each example's verdict: `verified`, `broken` with its mismatches, `unknown_condition`, `set_up_failed`, `provider_failed` or `not_json` |
 | `failures_by_caller()` | The outcomes that aren't `verified`, by caller |
 | `contradictions` | Each request and condition whose examples no reply could satisfy. Its `conflicts` are the places where they disagree |
 | `unused` | A map from each field that a reply had and no contract mentions, to the first example whose reply had it |
 | `who_relies_on(field)` | The examples that mention the field or anything beneath it |
 | `who_would_break(field, change)` | The examples that wouldn't accept its being `:removed`, or a new value, as in `:becomes("null")` |
 
-A field is named by its path, such as `customer.name`, `lines[].sku` or `headers["x.y"]`. Asking
-about one that no contract or reply has fails with `UnknownField`, so a typo isn't answered with
-"nobody".
+A field is named by its path, such as `customer.name`, `lines[].sku` or `headers["x.y"]`. A name is
+quoted, as in `["$ref"]`, unless it's made of ASCII letters, digits, `_` and `-`. A list's items
+share their fields, so `lines[0].sku` isn't one. Asking about a field that no contract or reply has
+fails with `UnknownField`, so a typo isn't answered with "nobody".
 
 ## What's proved, and what's tested
 
@@ -120,5 +121,5 @@ Reading contracts, requests and replies is only tested, and so is a report's wor
 - tests/spelling.tests tries names and strings that differ only in case, spaces, a `$` or an accent.
 - tests/requests.tests checks what the provider is sent, and which requests count as the same.
 
-test/large.stet runs 20,000 examples, an object of 200,000 fields and a list of 200,000 items. Each
-takes about a second or less.
+test/large.stet runs 20,000 examples, an object of 200,000 fields and a list of 200,000 items that
+two callers disagree about. Each takes about a second or less.

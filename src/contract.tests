@@ -20,6 +20,12 @@ test "a contract has its caller's examples, with each request as it was written"
   expect two.given == "default" and two.request == "null"
 }
 
+test "a null condition or $min counts as left out" {
+  example = `{"name": "a", "given": null, "request": 1, "reply": {"$each": [], "$min": null}}`
+  [only] = with_examples(example).examples else panic("there's one")
+  expect only.given == "default" and only.reply == :each(:items([]), 0)
+}
+
 test "a mistake is refused with its place" {
   expect refusal(`{"name": "a", "request": 1}`) == `"examples[0].reply": is needed`
   expect refusal(`{"name": "a", "reply": 1}`) == `"examples[0].request": is needed`

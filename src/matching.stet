@@ -14,7 +14,9 @@ pub Mismatch is Shown {
   }
 }
 
-// Returns every place where the reply falls short, in the contract's order.
+// Returns the places where the reply falls short, in the contract's order. A list that's written
+// out is one such place if its length is wrong, since its items can't then be paired with their
+// shapes.
 pub fn mismatches(reply: Value, shape: Shape) -> List<Mismatch> {
   claim result.is_empty() == satisfies(reply, shape)
 

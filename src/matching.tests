@@ -50,6 +50,6 @@ test "a list that's written out needs just those items, in order" {
   pair = Shape.items([seven, :kind(:string)])
   expect problems(`[7, "a"]`, pair) == []
   expect problems(`["a", 7]`, pair).size == 2
-  expect problems(`[7, "a", 0]`, pair)
+  expect problems(each(`[7, "a", 0]`, `[0, 7, "a"]`), pair)
     == ["the reply: expected a list of 2 items, but found a list of 3 items"]
 }

@@ -38,6 +38,7 @@ test "a marker that's misspelled or misplaced is refused, and never skipped" {
     `{"$each": 1, "$max": 2}`,
     `{"$each": 1, "$min": -1}`,
     `{"$each": 1, "$min": 0.5}`,
+    `{"$each": 1, "$min": 1.0}`,
     `{"$min": 1}`,
     `{"$nullable": 1, "id": 1}`,
     `{"$optional": 1}`,

@@ -85,8 +85,8 @@ test "callers and examples with similar names are kept apart" {
   }
 }
 
-// The JSON reader turns half a surrogate pair in a name into U+FFFD. So a reply's "\ud83e" used to
-// meet a need for "\ud83d", and to overwrite a "\ufffd" that a caller needed.
+// The JSON reader turns half a surrogate pair in a name into U+FFFD. So a reply's "\ud83e" would
+// meet a need for "\ud83d", and overwrite a "\ufffd" that a caller needed.
 test "a contract can't need a name that a reply's other names would be read as" {
   name = each(`"\ud83d"`, `"\ufffd"`, `"a\udc00b"`)
   shape = each("\{{name}: 1}", "[\{\"a\": \{{name}: \{\"$optional\": 1}}}]")

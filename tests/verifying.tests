@@ -140,6 +140,10 @@ test "nothing but null passes for null" {
   expect replies.filter(reply => verify_reply([contract("a", shape)], reply).passed()) == ["null"]
 }
 
+test "a reply may begin with a byte order mark" {
+  expect verify_reply([contract("a", "1")], "\u{feff}1").passed()
+}
+
 test "a reply that's nearly JSON isn't verified, even where nobody looks" {
   deep = "[".repeat(200) + "oops" + "]".repeat(200)
   reply = each(
