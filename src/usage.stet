@@ -31,7 +31,6 @@ fn Sightings.add_below(edit self, found: Value, edit path: List<Step>, example: 
 
   match found {
     :object(members) => for name, member in members {
-      invariant path == old path
       invariant every seen: List<Step> {
         @has(seen)
           == ((old self).has(seen)
