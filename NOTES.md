@@ -1,26 +1,21 @@
 # Notes
 
 ## Open questions
-- **Is `id` in one request's reply the same field as `id` in another's?** The package can't tell
-  which requests go to the same endpoint, so it takes them to be the same. That errs on the safe
-  side: a field is never called unused while any contract mentions its path. To get a map for one
-  endpoint, verify only that endpoint's contracts.
-- **Does an empty list satisfy "a list of this shape"?** Here it does, unless the caller asks for
-  a least number of items.
-- **When do two expectations contradict each other?** Here, only when they're for the same request
-  under the same starting condition, since a provider may rightly answer any others differently.
-- **May two of one caller's contracts have examples with the same name?** Here they may. Both are
-  run, but a report names an example only by its caller and its name, so they look alike in it.
-  The alternative is to refuse them in `verify`, or to give each contract a name.
+None.
 
 ## Rules that must always hold
 1. An extra field in a reply never breaks a caller, however deep it is and whatever it holds.
 2. A missing field that a caller requires always breaks that caller, and so does a wrong value.
 3. A field is listed as unused only if no contract mentions it or anything beneath it, even a
-   contract whose examples failed or couldn't be run.
+   contract whose examples failed or couldn't be run. In an endpoint's map, that goes by the
+   examples that count there: those placed there, and all the unplaced ones.
 4. An example whose starting condition can't be set up never counts as verified.
 5. Expectations are called contradictory exactly when no reply could meet them all.
 6. When I ask who would break if a field changed, nobody who would break is left out.
+7. A field or an endpoint is never called unused while an example that could belong to that endpoint
+   relies on it.
+8. When I ask who would break at an endpoint, nobody there who would break is left out.
+9. Naming endpoints never changes a verdict, a contradiction or whether the run passes.
 
 ## Other rules
 - A contract's file may nest 100 levels deep. A reply may nest to any depth, but its fields below
@@ -37,17 +32,31 @@
   In a reply's names those are all read as U+FFFD, so they can't be told apart. It's also refused
   for half a pair in its caller, an example's name or a condition.
 - A caller may have several contracts, and its failures are listed together. A contract may have no
-  examples.
+  examples. Two contracts of one caller may use the same example name, and each example counts by
+  itself.
 - Needing `{"$kind": "object"}`, `"list"` or `"any"` mentions that field, and none inside it.
 - The fields inside an unused field are listed too. All the items of a list share their fields, so
   mentioning `sku` in one item mentions `lines[].sku`.
 - Requests are the same if their JSON means the same, whatever its spacing, order of names or
   spelling of numbers. The provider gets each as it was written, less the whitespace between its
   parts. But a request that's just a string may have its escapes respelled, as `"A"` for `"\u0041"`.
+- Only examples with the same request and the same condition can contradict each other.
 - A conflict lists every example for that request that expects something at that place, even
   one that agrees with each of the others. Nothing beneath that place is reported until it's mended.
 - Expectations that a null, a missing field or an empty list would reconcile aren't contradictory.
 - `who_would_break` goes by the contracts alone. So it names an example that couldn't be run, and
   one that needs the field only when an optional parent is there or a list has items.
 - A report's text escapes line breaks and other control characters in a caller's name and in the
-  provider's failures. Its data has them as they were.
+  provider's and the router's failures. Its data has them as they were.
+- The router is asked once for each example, just before its condition is set up, and so even if
+  that fails. It's given the request as the provider gets it.
+- Endpoints' names are compared exactly. One that's listed twice counts once, in its first place.
+  The list may be empty, and then every example is unplaced.
+- The reply to an unplaced example adds fields to the map for the whole service, and to no
+  endpoint's. So with endpoints, the text doesn't show a field that only such replies had.
+- Answers to questions are in the contracts' order.
+- A question checks its endpoint first, then any new value, and then its field. A report that was
+  made without endpoints knows none.
+- With endpoints, a placed example's heading among the failures ends with its endpoint. The section
+  on unused fields gives way to one for each endpoint, then the endpoints that nobody calls, and
+  then the unplaced examples with their reasons. An empty section is left out.
