@@ -7,6 +7,7 @@ import ./src/contract
 import ./src/contradictions
 import ./src/matching
 import ./src/path { Step }
+import ./src/placement { place }
 import ./src/replay
 import ./src/report
 import ./src/usage
@@ -20,6 +21,7 @@ pub type ExampleId = contract.ExampleId
 pub type Expectation = contradictions.Expectation
 pub type Mismatch = matching.Mismatch
 pub type Outcome = report.Outcome
+pub type Placement = placement.Placement
 pub type Report = report.Report
 pub type UnknownField = report.UnknownField
 pub type Verdict = replay.Verdict
@@ -35,6 +37,32 @@ pub fn verify<State: Owned, E: Shown>(
   set_up: fn(Str) -> State? fails E,
   respond: fn(edit State, Str) -> Text fails E,
 ) -> Report {
+  replay_all(contracts, _ => :not_asked, set_up, respond)
+}
+
+// Does what `verify` does, and also reports on each of the provider's endpoints.
+//
+// `route` is given a request's JSON, as `respond` gets it, and returns the name of its endpoint, or
+// none. It's asked once for each example, before `set_up`. If it returns none, fails or gives a
+// name that isn't in `endpoints`, the example is unplaced. It's still run and judged, and since it
+// could belong anywhere, it counts at every endpoint.
+pub fn verify_endpoints<State: Owned, E: Shown>(
+  contracts: [Contract],
+  endpoints: [Text],
+  route: fn(Str) -> Text? fails E,
+  set_up: fn(Str) -> State? fails E,
+  respond: fn(edit State, Str) -> Text fails E,
+) -> Report {
+  listed = Set.of(endpoints)
+  replay_all(contracts, request => place(request, listed, route), set_up, respond)
+}
+
+fn replay_all<State: Owned, E: Shown>(
+  contracts: [Contract],
+  placement_of: fn(Str) -> Placement,
+  set_up: fn(Str) -> State? fails E,
+  respond: fn(edit State, Str) -> Text fails E,
+) -> Report {
   examples = contract.all_examples(contracts)
   var outcomes = List<Outcome>(), sightings = usage.Sightings.new()
   for example in examples {
@@ -43,9 +71,10 @@ pub fn verify<State: Owned, E: Shown>(
       sightings.has(path) == any value.parse returned reply { usage.has_field(reply, path) }
     }
 
+    placement = placement_of(example.request)
     run = replay.replay(example, set_up, respond)
     if run.reply is some(reply) { sightings.add(reply, example.id) }
-    outcomes.push(Outcome { example: example.id, verdict: run.verdict })
+    outcomes.push(Outcome { example: example.id, verdict: run.verdict, placement })
   }
 
   report.new(examples, outcomes, sightings)

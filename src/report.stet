@@ -5,12 +5,13 @@ import ./contract { Example, ExampleId }
 import ./contradictions { Contradiction }
 import ./impact { can_spoil }
 import ./path { Step, only_path_with_its_text, path_text, place_name, spelling }
+import ./placement { Placement }
 import ./printing { on_one_line }
 import ./replay { Verdict }
 import ./usage { Sightings, is_mentioned, is_unmentioned, mentions }
 import ./value { Value }
 
-pub data Outcome { example: ExampleId, verdict: Verdict }
+pub data Outcome { example: ExampleId, verdict: Verdict, placement: Placement = :not_asked }
 
 pub type Report {
   // There's one for each example, in the order of the contracts.

@@ -1,0 +1,19 @@
+// Asks the provider's router which endpoint an example belongs to.
+
+// An example that's `no_route`, `router_failed` or `unlisted` is unplaced.
+pub type Placement =
+  | not_asked  // It was verified without endpoints.
+  | at(Text)
+  | no_route
+  | router_failed(Text)
+  | unlisted(Text)
+
+pub fn place<E: Shown>(
+  request: Str,
+  listed: Set<Text>,
+  route: fn(Str) -> Text? fails E,
+) -> Placement {
+  answer = route(request) catch e { return :router_failed("{e}") }
+  name = answer else return :no_route
+  if listed.has(name) { :at(name) } else { :unlisted(name) }
+}
