@@ -37,7 +37,7 @@ pub fn verify<State: Owned, E: Shown>(
   set_up: fn(Str) -> State? fails E,
   respond: fn(edit State, Str) -> Text fails E,
 ) -> Report {
-  replay_all(contracts, _ => :not_asked, set_up, respond)
+  replay_all(contracts, [], _ => :not_asked, set_up, respond)
 }
 
 // Does what `verify` does, and also reports on each of the provider's endpoints.
@@ -54,17 +54,19 @@ pub fn verify_endpoints<State: Owned, E: Shown>(
   respond: fn(edit State, Str) -> Text fails E,
 ) -> Report {
   listed = Set.of(endpoints)
-  replay_all(contracts, request => place(request, listed, route), set_up, respond)
+  replay_all(contracts, endpoints, request => place(request, listed, route), set_up, respond)
 }
 
 fn replay_all<State: Owned, E: Shown>(
   contracts: [Contract],
+  endpoints: [Text],
   placement_of: fn(Str) -> Placement,
   set_up: fn(Str) -> State? fails E,
   respond: fn(edit State, Str) -> Text fails E,
 ) -> Report {
   examples = contract.all_examples(contracts)
   var outcomes = List<Outcome>(), sightings = usage.Sightings.new()
+  var sightings_at = Map.of(endpoints, name => (copy name, usage.Sightings.new()))
   for example in examples {
     // The fields that have been seen are just those of the replies so far.
     invariant every path: List<Step> {
@@ -73,9 +75,13 @@ fn replay_all<State: Owned, E: Shown>(
 
     placement = placement_of(example.request)
     run = replay.replay(example, set_up, respond)
-    if run.reply is some(reply) { sightings.add(reply, example.id) }
+    if run.reply is some(reply) {
+      sightings.add(reply, example.id)
+      if placement is :at(endpoint) { sightings_at[endpoint].add(reply, example.id) }
+    }
+
     outcomes.push(Outcome { example: example.id, verdict: run.verdict, placement })
   }
 
-  report.new(examples, outcomes, sightings)
+  report.new(examples, outcomes, sightings, sightings_at)
 }

@@ -1,5 +1,7 @@
 // What verifying a provider found.
 
+part endpoints
+
 import json
 import ./contract { Example, ExampleId }
 import ./contradictions { Contradiction }
@@ -22,6 +24,13 @@ pub type Report {
   // The fields that some reply had and no contract mentions, by a path such as lines[].sku. Each
   // has the first example whose reply had it.
   pub readonly unused: Map<Text, ExampleId>,
+
+  // A map like `unused` for each endpoint, in the order that they were listed. It has the fields
+  // that replies to the examples placed there had, and that no example counting there mentions.
+  pub readonly unused_at: Map<Text, Map<Text, ExampleId>>,
+
+  // The endpoints at which no example counts. There are none while any example is unplaced.
+  pub readonly unused_endpoints: List<Text>,
 
   examples: List<Example>,
   mentioned: Map<Text, List<Step>>,
@@ -58,12 +67,15 @@ pub fn new(
   take examples: List<Example>,
   take outcomes: List<Outcome>,
   sightings: Sightings,
+  sightings_at: Map<Text, Sightings>,
 ) -> Report {
   mentioned = index_fields(examples)
   Report {
-    outcomes,
     contradictions: contradictions.find(examples),
     unused: sightings.unused(examples),
+    unused_at: unused_at_each(sightings_at, examples, outcomes),
+    unused_endpoints: uncalled(sightings_at.keys(), outcomes),
+    outcomes,
     examples,
     mentioned,
   }

@@ -80,12 +80,20 @@ pub fn Sightings.unused(self, examples: [Example]) -> Map<Text, ExampleId> {
   }
 
   mentioned = mentioned_paths(examples)
+  prove every path, _ in @first_seen_in {
+    if not mentioned.has(path) { is_unmentioned(spelling(path), examples) }
+  } by {
+    if not mentioned.has(path) { unmentioned_by_any_reading(path, examples) }
+  }
+
+  @except(path => mentioned.has(path))
+}
+
+// Returns the fields that aren't in use, by their text.
+pub fn Sightings.except(self, is_used: fn(List<Step>) -> Bool) -> Map<Text, ExampleId> {
   var unused = Map<Text, ExampleId>()
   for path, example in @first_seen_in {
-    if not mentioned.has(path) {
-      proof unmentioned_by_any_reading(path, examples)
-      unused[path_text(path)] = example
-    }
+    if not is_used(path) { unused[path_text(path)] = example }
   }
 
   unused
@@ -100,7 +108,7 @@ pub fn mentioned_paths(examples: [Example]) -> Set<List<Step>> {
 }
 
 // Adds each place that the shape speaks of, where `at` is the shape's own place.
-fn add_mentions(shape: Shape, at: [Step], edit paths: Set<List<Step>>) {
+pub fn add_mentions(shape: Shape, at: [Step], edit paths: Set<List<Step>>) {
   claim every path: List<Step> {
     paths.has(path)
       == ((old paths).has(path) or (at.is_prefix_of(path) and mentions(shape, path[at.size..])))
