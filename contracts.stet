@@ -23,6 +23,7 @@ pub type Mismatch = matching.Mismatch
 pub type Outcome = report.Outcome
 pub type Placement = placement.Placement
 pub type Report = report.Report
+pub type UnknownEndpoint = report.UnknownEndpoint
 pub type UnknownField = report.UnknownField
 pub type Verdict = replay.Verdict
 

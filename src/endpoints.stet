@@ -2,6 +2,69 @@
 
 part of report
 
+// The report wasn't made with an endpoint of this name.
+pub data UnknownEndpoint { endpoint: Text }
+
+pub UnknownEndpoint is Shown {
+  fn text(self) -> Text { "the endpoint {json.quote(@endpoint)} isn't listed" }
+}
+
+// Returns the examples that count at an endpoint: those placed there, and all the unplaced ones.
+pub fn Report.who_calls(self, endpoint: Str) -> List<ExampleId> fails UnknownEndpoint {
+  @check_listed(endpoint)
+  @examples_at(endpoint, _ => true)
+}
+
+// Answers as `who_relies_on` does, over just the examples that count at an endpoint.
+pub fn Report.who_relies_on_at(self, endpoint: Str, field: Str) -> List<ExampleId>
+    fails UnknownEndpoint | UnknownField {
+  @check_listed(endpoint)
+  @examples_at_where(endpoint, field, relies_on)
+}
+
+// Answers as `who_would_break` does, over just the examples that count at an endpoint.
+pub fn Report.who_would_break_at(self, endpoint: Str, field: Str, change: Change) -> List<ExampleId>
+    fails UnknownEndpoint | UnknownField | json.Error {
+  @check_listed(endpoint)
+  replacement = new_value(change)
+  @examples_at_where(
+    endpoint,
+    field,
+    (example, path) => impact.rejects(example.reply, path, replacement),
+  )
+}
+
+fn Report.check_listed(self, endpoint: Str) fails UnknownEndpoint {
+  if not @unused_at.has(endpoint) { fail UnknownEndpoint { endpoint } }
+}
+
+// A field that a reply here had is either unused here, or mentioned by an example that counts here.
+// So any other is unknown.
+fn Report.examples_at_where(
+  self,
+  endpoint: Str,
+  field: Str,
+  test: fn(Example, [Step]) -> Bool,
+) -> List<ExampleId> fails UnknownField {
+  if @unused_at[endpoint].has(field) { return [] }
+  path = @mentioned.get(field) else fail UnknownField { field }
+  found = @examples_at(endpoint, example => test(example, path))
+  if found.is_empty() and @examples_at(endpoint, example => relies_on(example, path)).is_empty() {
+    fail UnknownField { field }
+  }
+
+  found
+}
+
+fn Report.examples_at(self, endpoint: Str, test: fn(Example) -> Bool) -> List<ExampleId> {
+  var found = List<ExampleId>()
+  for i, example in @examples {
+    if @outcomes[i].placement.counts_at(endpoint) and test(example) { found.push(example.id) }
+  }
+
+  found
+}
+
 // `sightings` has the fields of the replies at each endpoint that's listed.
 fn unused_at_each(
   sightings: Map<Text, Sightings>,

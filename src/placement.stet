@@ -8,6 +8,11 @@ pub type Placement =
   | router_failed(Text)
   | unlisted(Text)
 
+// An unplaced example could belong anywhere, so it counts at every endpoint.
+pub fn Placement.counts_at(self, endpoint: Str) -> Bool {
+  self is not :at(name) or name == endpoint
+}
+
 pub fn place<E: Shown>(
   request: Str,
   listed: Set<Text>,

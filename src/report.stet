@@ -139,8 +139,10 @@ pub fn Report.who_relies_on(self, field: Str) -> List<ExampleId> fails UnknownFi
 
   claim if @has_mentioned_field(field) { succeeds }
 
-  @examples_where(field, (example, path) => usage.mentioned_paths([example]).has(path))
+  @examples_where(field, relies_on)
 }
+
+fn relies_on(example: Example, path: [Step]) -> Bool { usage.mentioned_paths([example]).has(path) }
 
 // Returns the examples that wouldn't accept a change to a field. It goes by the contracts, so it
 // includes examples that couldn't be run. It fails with a json.Error if the new value isn't JSON.
@@ -172,12 +174,15 @@ pub fn Report.who_would_break(self, field: Str, change: Change) -> List<ExampleI
     succeeds == (change is not :becomes(text) or value.parse(text) returns _)
   }
 
-  replacement: Value? = match change {
+  replacement = new_value(change)
+  @examples_where(field, (example, path) => impact.rejects(example.reply, path, replacement))
+}
+
+fn new_value(change: Change) -> Value? fails json.Error {
+  match change {
     :removed => none
     :becomes(text) => value.parse(text)
   }
-
-  @examples_where(field, (example, path) => impact.rejects(example.reply, path, replacement))
 }
 
 fn Report.examples_where(self, field: Str, test: fn(Example, [Step]) -> Bool) -> List<ExampleId>

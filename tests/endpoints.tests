@@ -1,6 +1,6 @@
 // A service with three endpoints, whose replies share their fields' names.
 
-import contracts { Contract, ExampleId, Report }
+import contracts { Contract, ExampleId, Report, UnknownEndpoint, UnknownField }
 import json
 
 fn example(caller: Str, name: Str, to: Str, reply: Str, given: Str = "default") -> Contract {
@@ -126,4 +126,65 @@ test "with an empty list every example is unplaced, and the run passes" {
 test "with no examples nobody calls any endpoint" {
   report = contracts.verify_endpoints([], endpoints, route, set_up, respond)
   expect not report.passed() and report.unused_endpoints == endpoints
+}
+
+fn names(examples: [ExampleId]) -> Text { examples.map(each => "{each}").join(", ") }
+
+test "a question at an endpoint is about just the examples there" {
+  report = verify_with([])
+  expect names(report.who_would_break_at("orders", "status", :removed)) == `billing "pays"`
+  expect names(report.who_relies_on_at("orders", "status")) == `billing "pays"`
+  expect report.who_would_break_at("orders", "status", :becomes(`"paid"`)) == []
+  expect report.who_would_break_at("users", "status", :removed) == []
+  expect report.who_relies_on_at("users", "status") == []
+  expect names(report.who_calls("users")) == `mailer "greets"`
+  expect report.who_calls("health") == []
+}
+
+test "a field that's only known elsewhere is unknown at an endpoint" {
+  report = verify_with([])
+  expect report.who_would_break_at("health", "status", :removed) fails UnknownField {
+    field: "status",
+  }
+
+  expect report.who_relies_on_at("health", "status") fails UnknownField { field: "status" }
+}
+
+test "an endpoint that isn't listed fails with its own error, before anything else is checked" {
+  report = verify_with([])
+  expect report.who_calls("Orders") fails UnknownEndpoint { endpoint: "Orders" }
+  expect report.who_relies_on_at("Orders", "status") fails UnknownEndpoint { .. }
+  expect report.who_would_break_at("Orders", "status", :removed) fails UnknownEndpoint { .. }
+  expect report.who_would_break_at("Orders", "typo", :becomes("oops")) fails UnknownEndpoint { .. }
+  expect report.who_would_break_at("orders", "typo", :becomes("oops")) fails json.Error { .. }
+  expect verify_with_audit(:unlisted).who_calls("old") fails UnknownEndpoint { .. }
+  expect contracts.verify(billing_and_mailer(), set_up, respond)
+    .who_calls("orders") fails UnknownEndpoint { .. }
+  expect "{UnknownEndpoint { endpoint: "Orders" }}" == `the endpoint "Orders" isn't listed`
+}
+
+test "an unplaced example is in the answers at every endpoint" {
+  report = verify_with_audit(each(Miss.all))
+  expect endpoints.map(endpoint => names(report.who_would_break_at(endpoint, "name", :removed)))
+    == [`audit "scans"`, `mailer "greets", audit "scans"`, `audit "scans"`]
+  expect names(report.who_calls("health")) == `audit "scans"`
+  expect report.who_relies_on("fax") == []
+  for endpoint in endpoints {
+    expect report.who_relies_on_at(endpoint, "fax") fails UnknownField { .. }
+    expect report.who_would_break_at(endpoint, "fax", :removed) fails UnknownField { .. }
+  }
+}
+
+test "an example that couldn't be run is in the answers at its endpoint" {
+  report = verify_with([support()])
+  expect names(report.who_would_break_at("users", "status", :becomes(`"gone"`)))
+    == `support "looks up"`
+  expect names(report.who_calls("users")) == `mailer "greets", support "looks up"`
+}
+
+test "examples with the same caller and name are each named at their own endpoint" {
+  report = verify_with([billing_again()])
+  expect names(report.who_would_break_at("orders", "id", :removed)) == `billing "pays"`
+  expect names(report.who_would_break_at("users", "id", :removed)) == `billing "pays"`
+  expect names(report.who_would_break("id", :removed)) == `billing "pays", billing "pays"`
 }
