@@ -113,3 +113,14 @@ fn uncalled(endpoints: [Text], outcomes: [Outcome]) -> List<Text> {
 
   endpoints.filter(endpoint => not called.has(endpoint))
 }
+
+fn Report.endpoint_sections(self) -> List<Text> {
+  var lines = List<Text>()
+  for endpoint, unused in @unused_at {
+    lines += section("Fields that nobody relies on at {json.quote(endpoint)}:", field_lines(unused))
+  }
+
+  lines += section("Endpoints that nobody calls:", @unused_endpoints.map(name => json.quote(name)))
+  unplaced = @outcomes.filter_map(outcome => "{outcome.example}: {try outcome.placement.problem()}")
+  lines + section("Examples with no endpoint:", unplaced)
+}

@@ -1,5 +1,8 @@
 // Asks the provider's router which endpoint an example belongs to.
 
+import json
+import ./printing { on_one_line }
+
 // An example that's `no_route`, `router_failed` or `unlisted` is unplaced.
 pub type Placement =
   | not_asked  // It was verified without endpoints.
@@ -11,6 +14,16 @@ pub type Placement =
 // An unplaced example could belong anywhere, so it counts at every endpoint.
 pub fn Placement.counts_at(self, endpoint: Str) -> Bool {
   self is not :at(name) or name == endpoint
+}
+
+// Says why an example is unplaced, if it is.
+pub fn Placement.problem(self) -> Text? {
+  match self {
+    :not_asked | :at(_) => none
+    :no_route => "the router named no endpoint"
+    :router_failed(reason) => "the router failed: {on_one_line(reason)}"
+    :unlisted(name) => "the router named {json.quote(name)}, which isn't listed"
+  }
 }
 
 pub fn place<E: Shown>(

@@ -214,7 +214,8 @@ pub Report is Shown {
     for caller, failures in @failures_by_caller() {
       lines += ["", "Failures for {on_one_line(caller)}:"]
       for failure in failures {
-        lines.push("  {json.quote(failure.example.name)}")
+        at = if failure.placement is :at(endpoint) { " at {json.quote(endpoint)}" } else { "" }
+        lines.push("  {json.quote(failure.example.name)}{at}")
         for problem in failure.verdict.problems() { lines.push("    {problem}") }
       }
     }
@@ -230,9 +231,23 @@ pub Report is Shown {
       }
     }
 
-    if not @unused.is_empty() { lines += ["", "Fields that nobody relies on:"] }
-    for field, example in @unused { lines.push("  {field}, in the reply to {example}") }
+    // Without endpoints the router is never asked, and with no examples no field is unused.
+    if @outcomes.any(outcome => outcome.placement is :not_asked) {
+      lines += section("Fields that nobody relies on:", field_lines(@unused))
+    } else {
+      lines += @endpoint_sections()
+    }
 
     lines.join("\n")
   }
+}
+
+// A section with no entries is left out.
+fn section(heading: Str, entries: [Text]) -> List<Text> {
+  if entries.is_empty() { return [] }
+  ["", heading] + entries.map(entry => "  {entry}")
+}
+
+fn field_lines(unused: Map<Text, ExampleId>) -> List<Text> {
+  unused.map((field, example) => "{field}, in the reply to {example}")
 }

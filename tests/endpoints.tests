@@ -188,3 +188,72 @@ test "examples with the same caller and name are each named at their own endpoin
   expect names(report.who_would_break_at("users", "id", :removed)) == `billing "pays"`
   expect names(report.who_would_break("id", :removed)) == `billing "pays", billing "pays"`
 }
+
+test "the text has each endpoint's unused fields, and the endpoints that nobody calls" {
+  expect "{verify_with([])}" == """
+    Passed: 2 of 2 examples verified.
+
+    Fields that nobody relies on at "orders":
+      name, in the reply to billing "pays"
+
+    Fields that nobody relies on at "users":
+      id, in the reply to mailer "greets"
+      status, in the reply to mailer "greets"
+
+    Endpoints that nobody calls:
+      "health"
+    """
+  expect "{contracts.verify(billing_and_mailer(), set_up, respond)}"
+    == "Passed: 2 of 2 examples verified."
+}
+
+test "the text says why an example is unplaced, and leaves out the map for the whole service" {
+  miss = each(Miss.all)
+  reason = match miss {
+    :unlisted => `the router named "old", which isn't listed`
+    :no_route => "the router named no endpoint"
+    :fail_on_it => "the router failed: the route is gone"
+  }
+
+  expect "{verify_with_audit(miss)}" == """
+    Passed: 3 of 3 examples verified.
+
+    Fields that nobody relies on at "users":
+      id, in the reply to mailer "greets"
+      status, in the reply to mailer "greets"
+
+    Examples with no endpoint:
+      audit "scans": {reason}
+    """
+}
+
+test "a failure's heading ends with its endpoint, and the sections are in the list's order" {
+  expect "{verify_with([support()], ["users", "orders", "users"])}" == """
+    Failed: 2 of 3 examples verified.
+
+    Failures for support:
+      "looks up" at "users"
+        the provider doesn't know the condition "unheard of"
+
+    Fields that nobody relies on at "users":
+      id, in the reply to mailer "greets"
+
+    Fields that nobody relies on at "orders":
+      name, in the reply to billing "pays"
+    """
+}
+
+test "an empty list of endpoints still replaces the section on unused fields" {
+  expect "{verify_with([example("audit", "scans", "old", `{"id": 1}`)], [])}" == """
+    Failed: 2 of 3 examples verified.
+
+    Failures for audit:
+      "scans"
+        id: expected 1, but it's missing
+
+    Examples with no endpoint:
+      billing "pays": the router named "orders", which isn't listed
+      mailer "greets": the router named "users", which isn't listed
+      audit "scans": the router named "old", which isn't listed
+    """
+}

@@ -112,3 +112,29 @@ test "nothing that a report quotes can change its lines, or send a control code"
   expect text.bytes.all(c => c >= ' ' or c == '\n')
   expect "{report.outcomes[0].example}".bytes.all(c => c >= ' ')
 }
+
+// Returns the text of two reports, which have `words` wherever they name an endpoint or a router's
+// failure. One lists an endpoint that nobody calls, and the other has unplaced examples.
+fn endpoints_quoting(words: Str) -> Text {
+  reports = [1, 3].map(
+    count => contracts.verify_endpoints(
+      List.filled_by(count, i => contract("billing", "1", request: "{i}")),
+      ["{words} 0", "{words} idle"],
+      request => if request == "2" {
+        fail Complaint { reason: words }
+      } else {
+        "{words} {request}"
+      },
+      _ => some(0),
+      (edit _, _) => `{"fax": 1}`,
+    )
+  )
+
+  "{reports[0]}\n{reports[1]}"
+}
+
+test "nor can an endpoint's name or a router's failure" {
+  text = endpoints_quoting("a{Char(u8(each(0..32)))}b")
+  expect indents(text) == indents(endpoints_quoting("ab"))
+  expect text.bytes.all(c => c >= ' ' or c == '\n')
+}
