@@ -1,6 +1,6 @@
 // Runs far more than a real service would have, so that work that grows too fast would show.
 
-import contracts { Contract, Report }
+import contracts { Contract, Report, UnknownEndpoint, UnknownField }
 import json
 
 fn joined(count: Size, item: fn(Int) -> Text) -> Text {
@@ -56,9 +56,37 @@ fn long_list() -> Bool {
     and "{report}".count(batch) == 1
 }
 
+// Request i goes to endpoint i % 1,000, and the last 1,000 are unplaced. Each of those mentions
+// fields of its own, which mustn't be gathered again for each endpoint.
+fn many_endpoints() -> Bool {
+  endpoints = List.filled_by(1_000, i => "e{i}")
+  placed = joined(20_000, i => example(i, "{i}", "\{\"f{i % 5}\": {i % 5}}"))
+  unplaced = joined(1_000, i => {
+    optional = joined(10, n => "\"x{i}-{n}\": \{\"$optional\": 1}")
+    example(i, "{20_000 + i}", "\{\"f9\": 9, {optional}}")
+  })
+
+  reply = numbered_fields(10)
+  report = contracts.verify_endpoints(
+    [contract(0, placed), contract(1, unplaced)],
+    endpoints,
+    request => if request.to_int() is some(i) and i < 20_000 { "e{i % 1_000}" } else { none },
+    _ => some(0),
+    (edit _, _) => reply,
+  )
+
+  text = "{report}"
+  report.passed()
+    and text.count("in the reply to") == 8_000
+    and text.count("the router named no endpoint") == 1_000
+    and report.who_calls("e999").size == 1_020
+    and report.who_relies_on_at("e999", "f4").size == 20
+    and report.who_would_break_at("e999", "f9", :removed).size == 1_000
+}
+
 data WrongAnswer { name: Text }
 
-fn check(name: Str, run: fn() -> Bool fails json.Error | contracts.UnknownField) {
+fn check(name: Str, run: fn() -> Bool fails json.Error | UnknownEndpoint | UnknownField) {
   start = Clock.monotonic()
   if not run() { fail WrongAnswer { name } }
   Console.print("{name}: {Clock.monotonic() - start}")
@@ -68,4 +96,5 @@ fn main() {
   check("many examples", many_examples)
   check("a wide object", wide_object)
   check("a long list", long_list)
+  check("many endpoints", many_endpoints)
 }

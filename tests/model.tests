@@ -1,7 +1,7 @@
 // Compares the package, from the text of its contracts to its report, with a plain reading of the
 // spec. The replies come from a world that's small enough to try in full.
 
-import contracts { Change, Contract, ExampleId, Report }
+import contracts { Change, Contract, ExampleId, Report, UnknownEndpoint, UnknownField }
 import json
 import ./helpers { contract, verify_reply }
 
@@ -283,11 +283,15 @@ Outage is Shown {
 
 // `replies` has a row for each condition that can be set up, and a column for each meaning.
 fn verify_table(all: [Contract], replies: [List<Doc>]) -> Report {
-  contracts.verify(
-    all,
-    given => if given == "down" { fail Outage {} } else { ["paid", "unpaid"].find(given) },
-    (edit row, request) => replies[row][if request == `["a"]` { 1 } else { 0 }].json(),
-  )
+  contracts.verify(all, row_for, (edit row, request) => reply_in(replies[row], request))
+}
+
+fn row_for(given: Str) -> Int? {
+  if given == "down" { fail Outage {} } else { ["paid", "unpaid"].find(given) }
+}
+
+fn reply_in(row: [Doc], request: Str) -> Text {
+  row[if request == `["a"]` { 1 } else { 0 }].json()
 }
 
 test "each example is judged by the reply to its own request, under its own condition" (
@@ -359,5 +363,117 @@ test "a request and its condition are reported once, however many places are in 
   for given in Condition.all {
     expect text.count(json.quote(given.name))
       == exchanges.count(each => each.given == given) + subjects.count(each => each.0 == given.name)
+  }
+}
+
+// What the router says of an example. It's mostly an endpoint, or few runs would have all placed.
+table Route    | endpoint: Str? {
+  orders       | "orders"
+  orders_again | "orders"
+  users        | "users"
+  users_again  | "users"
+  health       | "health"
+  nothing      | none
+  failure      | none
+}
+
+type Endpoint = orders | users | health | idle
+
+type CallCount = Int where 0 <= it <= 5
+
+data Call { exchange: Exchange, route: Route }
+
+fn Call.is_at(self, endpoint: Str) -> Bool { @route.endpoint == endpoint }
+
+fn Call.counts_at(self, endpoint: Str, listed: [Text]) -> Bool {
+  @is_at(endpoint) or not listed.any(other => @is_at(other))
+}
+
+// The router goes by how often it's been asked, so even the same request may get another answer.
+fn verify_routed(all: [Contract], listed: [Text], calls: [Call], replies: [List<Doc>]) -> Report {
+  var asked = 0
+  contracts.verify_endpoints(
+    all,
+    listed,
+    _ => {
+      route = calls[asked].route
+      asked += 1
+      if route is :failure { fail Outage {} }
+      route.endpoint.map(name => Text(name))
+    },
+    row_for,
+    (edit row, request) => reply_in(replies[row], request),
+  )
+}
+
+test "each endpoint's maps and answers agree with the model, and nothing else changes" (
+  levels: [Level; 2],
+  most_calls: [Call; 5],
+  count: CallCount,
+  endpoints: [Endpoint; 5],
+  numbers: [u16; 4],
+  atom: Atom?,
+) {
+  docs = world(levels)
+  wants = most_calls.map(call => call.exchange.caller.want(levels))
+  replies = [0, 2].map(row => [row, row + 1].map(i => pick(docs, wants[i], true, numbers[i])))
+  calls = most_calls[..count]
+  listed = endpoints.map(endpoint => Text(endpoint.name))
+  all = contracts_of(calls.map(call => call.exchange), levels)
+  report = verify_routed(all, listed, calls, replies)
+
+  plain = verify_table(all, replies)
+  expect report.outcomes.map(each => each.verdict) == plain.outcomes.map(each => each.verdict)
+  expect report.contradictions == plain.contradictions and report.passed() == plain.passed()
+  expect report.unused.entry_list() == plain.unused.entry_list()
+
+  var distinct = List<Text>()
+  for endpoint in listed { distinct.push_unique(endpoint) }
+  expect report.unused_at.keys() == distinct
+  expect report.unused_endpoints
+    == distinct.filter(endpoint => not calls.any(call => call.counts_at(endpoint, listed)))
+
+  change: Change = if atom is some(new) { :becomes(new.json) } else { :removed }
+  known = Set.of(
+    plain.unused.keys().map(field => if field.starts_with("[") { copy field } else { ".{field}" })
+      + wants[..calls.size].flat_map(want => want.fields(""))
+  )
+  for endpoint in Endpoint.all.map(each => each.name) {
+    if not listed.has(endpoint) {
+      expect report.who_calls(endpoint) fails UnknownEndpoint { .. }
+      continue
+    }
+
+    counting = List.filled_by(calls.size, i => i).filter(i => calls[i].counts_at(endpoint, listed))
+    expect report.who_calls(endpoint).map(position_of) == counting
+
+    mentioned = counting.flat_map(i => wants[i].fields(""))
+    var had = List<Text>(), unused = Map<Text, Text>()
+    for i, call in calls {
+      if not call.is_at(endpoint) { continue }
+      reply = replies.get(Int(call.exchange.given))?.get(call.exchange.request.meaning)
+      for field in reply?.fields("") else [] {
+        had.push(field)
+        if not mentioned.has(field) { _ = unused.get_or_insert(field.trim_prefix("."), "{i}") }
+      }
+    }
+
+    expect Map.of_pairs(
+      report.unused_at[endpoint].map((field, first) => (copy field, copy first.caller))
+    ) == unused
+
+    for field in known {
+      path = field.trim_prefix(".")
+      expect report.who_would_break(path, change) == plain.who_would_break(path, change)
+      if mentioned.has(field) or had.has(field) {
+        expect report.who_relies_on_at(endpoint, path).map(position_of)
+          == counting.filter(i => wants[i].fields("").has(field))
+        expect report.who_would_break_at(endpoint, path, change)
+          == plain.who_would_break(path, change).filter(id => counting.has(position_of(id)))
+      } else {
+        expect report.who_relies_on_at(endpoint, path) fails UnknownField { .. }
+        expect report.who_would_break_at(endpoint, path, change) fails UnknownField { .. }
+      }
+    }
   }
 }
