@@ -83,6 +83,7 @@ proof fn lacking_never_satisfies(found: Value, shape: Shape) {
 
 // A port may answer in any way, so this stands for every provider.
 pub port Provider {
+  route(request: Str) -> Text? fails Trouble
   set_up(condition: Str) -> Int? fails Trouble
   respond(state: Int, request: Str) -> Text fails Trouble
 }
@@ -98,7 +99,8 @@ spec fn count_set_up(calls: [CallOf<Provider.set_up>]) -> Int {
   calls.count(call => call.result is some(some(_)))
 }
 
-pub fn verify_any_provider(all: [Contract]) -> Report {
+// These hold with endpoints and without, so naming them changes no verdict or contradiction.
+pub fn verify_any_provider(all: [Contract], endpoints: List<Text>?) -> Report {
   spec examples = all_examples(all)
 
   // No example is left out of the report, or of the questions that it answers.
@@ -170,8 +172,36 @@ pub fn verify_any_provider(all: [Contract]) -> Report {
     }
   }
 
-  contracts.verify(
+  // The report has just the endpoints that were listed.
+  claim every name: Text {
+    result.unused_at.has(name) == (endpoints is some(names) and names.has(name))
+  }
+
+  // The router is asked once for each example, and an example is placed exactly when it names an
+  // endpoint that's listed.
+  claim Provider.route.calls.size == if endpoints is none { 0 } else { examples.size }
+  claim every i, call in Provider.route.calls {
+    call.args.request == examples[i].request and match call.result {
+      some(some(name)) => if endpoints is some(names) and names.has(name) {
+        result.outcomes[i].placement is :at(placed) and placed == name
+      } else {
+        result.outcomes[i].placement is :unlisted(given) and given == name
+      }
+      some(none) => result.outcomes[i].placement is :no_route
+      none => result.outcomes[i].placement is :router_failed(_)
+    }
+  }
+
+  listed = endpoints else return contracts.verify(
     all,
+    condition => Provider.set_up(condition),
+    (edit state, request) => Provider.respond(state, request),
+  )
+
+  contracts.verify_endpoints(
+    all,
+    listed,
+    request => Provider.route(request),
     condition => Provider.set_up(condition),
     (edit state, request) => Provider.respond(state, request),
   )

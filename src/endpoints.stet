@@ -11,55 +11,118 @@ pub UnknownEndpoint is Shown {
 
 // Returns the examples that count at an endpoint: those placed there, and all the unplaced ones.
 pub fn Report.who_calls(self, endpoint: Str) -> List<ExampleId> fails UnknownEndpoint {
+  claim succeeds == @unused_at.has(endpoint)
+  claim if succeeds {
+    every id: ExampleId {
+      result.has(id)
+        == any i, example in @examples { could_belong(@outcomes[i], endpoint) and example.id == id }
+    }
+  }
+
   @check_listed(endpoint)
-  @examples_at(endpoint, _ => true)
+  @examples_at(endpoint).map(example => example.id)
 }
 
 // Answers as `who_relies_on` does, over just the examples that count at an endpoint.
 pub fn Report.who_relies_on_at(self, endpoint: Str, field: Str) -> List<ExampleId>
     fails UnknownEndpoint | UnknownField {
+  claim every path: List<Step> {
+    if succeeds and spelling(path) == field.bytes {
+      every id: ExampleId { result.has(id) == @is_mentioned_at_by(endpoint, id, path) }
+    }
+  }
+
+  claim (fails UnknownEndpoint) == not @unused_at.has(endpoint)
+  claim if @unused_at.has(endpoint) and @has_mentioned_field_at(endpoint, field) { succeeds }
+
   @check_listed(endpoint)
-  @examples_at_where(endpoint, field, relies_on)
+  path = @used_path_at(endpoint, field) else return []
+  @examples_at(endpoint).filter(example => relies_on(example, path)).map(example => example.id)
 }
 
 // Answers as `who_would_break` does, over just the examples that count at an endpoint.
 pub fn Report.who_would_break_at(self, endpoint: Str, field: Str, change: Change) -> List<ExampleId>
     fails UnknownEndpoint | UnknownField | json.Error {
+  // Nobody who could belong there is left out, if the change could spoil their reply.
+  claim every path: List<Step> {
+    if succeeds and spelling(path) == field.bytes {
+      every i, example in @examples {
+        would_break = match change {
+          :removed => can_spoil(example.reply, path, none)
+          :becomes(text) => value.parse(text) returns new and can_spoil(example.reply, path, new)
+        }
+
+        if could_belong(@outcomes[i], endpoint) and would_break { result.has(example.id) }
+      }
+    }
+  }
+
+  // It names nobody who's placed elsewhere, or who doesn't mention the field.
+  claim every path: List<Step> {
+    if succeeds and spelling(path) == field.bytes {
+      every id in result { @is_mentioned_at_by(endpoint, id, path) }
+    }
+  }
+
+  claim (fails UnknownEndpoint) == not @unused_at.has(endpoint)
+  claim if @unused_at.has(endpoint) and @has_mentioned_field_at(endpoint, field) {
+    succeeds == (change is not :becomes(text) or value.parse(text) returns _)
+  }
+
   @check_listed(endpoint)
   replacement = new_value(change)
-  @examples_at_where(
-    endpoint,
-    field,
-    (example, path) => impact.rejects(example.reply, path, replacement),
-  )
+  path = @used_path_at(endpoint, field) else return []
+  @examples_at(endpoint)
+    .filter(example => impact.rejects(example.reply, path, replacement))
+    .map(example => example.id)
 }
 
 fn Report.check_listed(self, endpoint: Str) fails UnknownEndpoint {
   if not @unused_at.has(endpoint) { fail UnknownEndpoint { endpoint } }
 }
 
-// A field that a reply here had is either unused here, or mentioned by an example that counts here.
-// So any other is unknown.
-fn Report.examples_at_where(
-  self,
-  endpoint: Str,
-  field: Str,
-  test: fn(Example, [Step]) -> Bool,
-) -> List<ExampleId> fails UnknownField {
-  if @unused_at[endpoint].has(field) { return [] }
+// Returns a field's path, or none if it's unused at the endpoint. A field that a reply there had is
+// either unused there, or mentioned by an example that counts there. So any other is unknown.
+fn Report.used_path_at(self, endpoint: Str, field: Str) -> List<Step>? fails UnknownField {
+  require @unused_at.has(endpoint)
+
+  claim if @has_mentioned_field_at(endpoint, field) { succeeds }
+  claim every path: List<Step> {
+    if succeeds and spelling(path) == field.bytes {
+      if result is some(found) {
+        found == path
+      } else {
+        not is_mentioned_at(path, endpoint, @examples, @outcomes)
+      }
+    }
+  }
+
+  if @unused_at[endpoint].has(field) { return none }
   path = @mentioned.get(field) else fail UnknownField { field }
-  found = @examples_at(endpoint, example => test(example, path))
-  if found.is_empty() and @examples_at(endpoint, example => relies_on(example, path)).is_empty() {
+  proof only_path_with_its_text(path)
+  if not @examples_at(endpoint).any(example => relies_on(example, path)) {
     fail UnknownField { field }
   }
 
-  found
+  path
 }
 
-fn Report.examples_at(self, endpoint: Str, test: fn(Example) -> Bool) -> List<ExampleId> {
-  var found = List<ExampleId>()
+fn Report.examples_at(self, endpoint: Str) -> List<read Example> {
+  claim every i, example in @examples {
+    if could_belong(@outcomes[i], endpoint) {
+      any each in result { identical(each, example) }
+    }
+  }
+
+  claim every each in result {
+    any i, example in @examples {
+      could_belong(@outcomes[i], endpoint) and identical(each, example)
+    }
+  }
+
+  var found = List<read Example>()
   for i, example in @examples {
-    if @outcomes[i].placement.counts_at(endpoint) and test(example) { found.push(example.id) }
+    if @outcomes[i].placement.counts_at(endpoint) { found.push(example) }
   }
 
   found
@@ -71,15 +134,54 @@ fn unused_at_each(
   examples: [Example],
   outcomes: [Outcome],
 ) -> Map<Text, Map<Text, ExampleId>> {
+  require outcomes.size == examples.size
+
+  claim every endpoint: Text { result.has(endpoint) == sightings.has(endpoint) }
+  claim every endpoint, fields in result {
+    are_unused_at(fields, endpoint, sightings[endpoint], examples, outcomes)
+  }
+
+  claim every endpoint, fields in result {
+    every field, _ in fields { is_unmentioned_at(field, endpoint, examples, outcomes) }
+  } by {
+    unused_by_any_reading(fields, endpoint, sightings[endpoint], examples, outcomes)
+  }
+
   var unused = Map<Text, Map<Text, ExampleId>>()
   if sightings.is_empty() { return unused }
 
   mentioned = gather_mentions(examples, outcomes)
   for endpoint, seen in sightings {
-    unused[endpoint] = seen.except(path => mentioned.has(endpoint, path))
+    invariant every done: Text {
+      unused.has(done) == (sightings.has(done) and not _rest.has(done))
+    }
+
+    invariant every done, fields in unused {
+      are_unused_at(fields, done, sightings[done], examples, outcomes)
+    }
+
+    fields = unused_at_one(endpoint, seen, mentioned)
+    prove are_unused_at(fields, endpoint, seen, examples, outcomes)
+    unused[endpoint] = fields
   }
 
   unused
+}
+
+fn unused_at_one(endpoint: Str, seen: Sightings, mentioned: Mentions) -> Map<Text, ExampleId> {
+  claim every field, _ in result {
+    any path: List<Step> {
+      field.bytes == spelling(path) and seen.has(path) and not mentioned.has(endpoint, path)
+    }
+  }
+
+  claim every path: List<Step> {
+    if seen.has(path) and not mentioned.has(endpoint, path) {
+      any field, _ in result { field.bytes == spelling(path) }
+    }
+  }
+
+  seen.except(path => mentioned.has(endpoint, path))
 }
 
 // What unplaced examples mention is kept once, since a copy for each endpoint would cost the
@@ -91,6 +193,12 @@ fn Mentions.has(self, endpoint: Str, path: [Step]) -> Bool {
 }
 
 fn gather_mentions(examples: [Example], outcomes: [Outcome]) -> Mentions {
+  require outcomes.size == examples.size
+
+  claim every endpoint: Text, path: List<Step> {
+    result.has(endpoint, path) == is_mentioned_at(path, endpoint, examples, outcomes)
+  }
+
   var found = Mentions { placed: Map(), unplaced: Set() }
   for i, example in examples {
     if outcomes[i].placement is :at(endpoint) {
@@ -104,6 +212,10 @@ fn gather_mentions(examples: [Example], outcomes: [Outcome]) -> Mentions {
 }
 
 fn uncalled(endpoints: [Text], outcomes: [Outcome]) -> List<Text> {
+  claim every endpoint: Text {
+    result.has(endpoint) == (endpoints.has(endpoint) and not is_called(endpoint, outcomes))
+  }
+
   var called = Set<Text>()
   for outcome in outcomes {
     // An unplaced example could belong to any of them.

@@ -1,6 +1,6 @@
 // What verifying a provider found.
 
-part endpoints
+part endpoints, proofs/endpoints
 
 import json
 import ./contract { Example, ExampleId }
@@ -37,6 +37,17 @@ pub type Report {
 }
   claim every field, _ in @unused { is_unmentioned(field, @examples) }
   claim is_index_of(@mentioned, @examples)
+  claim @outcomes.size == @examples.size
+
+  // Nothing is called unused while an example that could belong there relies on it.
+  claim every endpoint, fields in @unused_at {
+    every field, _ in fields { is_unmentioned_at(field, endpoint, @examples, @outcomes) }
+  }
+
+  claim every endpoint: Text {
+    @unused_endpoints.has(endpoint)
+      == (@unused_at.has(endpoint) and not is_called(endpoint, @outcomes))
+  }
 
 // The examples that a report's answers are about.
 pub spec fn examples_of(report: Report) -> [Example] { report.examples }
@@ -69,6 +80,8 @@ pub fn new(
   sightings: Sightings,
   sightings_at: Map<Text, Sightings>,
 ) -> Report {
+  require outcomes.size == examples.size
+
   mentioned = index_fields(examples)
   Report {
     contradictions: contradictions.find(examples),
@@ -142,7 +155,11 @@ pub fn Report.who_relies_on(self, field: Str) -> List<ExampleId> fails UnknownFi
   @examples_where(field, relies_on)
 }
 
-fn relies_on(example: Example, path: [Step]) -> Bool { usage.mentioned_paths([example]).has(path) }
+fn relies_on(example: Example, path: [Step]) -> Bool {
+  claim result == mentions(example.reply, path)
+
+  usage.mentioned_paths([example]).has(path)
+}
 
 // Returns the examples that wouldn't accept a change to a field. It goes by the contracts, so it
 // includes examples that couldn't be run. It fails with a json.Error if the new value isn't JSON.

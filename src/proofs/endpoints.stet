@@ -1,0 +1,116 @@
+// The terms that the claims about endpoints are written in, and their lemmas.
+
+part of report
+
+// Only an example that's placed at another endpoint is known not to belong to this one.
+spec fn could_belong(outcome: Outcome, endpoint: Str) -> Bool {
+  not (outcome.placement is :at(other) and other != endpoint)
+}
+
+spec fn is_called(endpoint: Str, outcomes: [Outcome]) -> Bool {
+  any outcome in outcomes { could_belong(outcome, endpoint) }
+}
+
+pub spec fn is_mentioned_at(
+  path: [Step],
+  endpoint: Str,
+  examples: [Example],
+  outcomes: [Outcome],
+) -> Bool {
+  any i, example in examples {
+    i < outcomes.size and could_belong(outcomes[i], endpoint) and mentions(example.reply, path)
+  }
+}
+
+// Whether no example that could belong there mentions the field with this text, or anything beneath
+// it.
+spec fn is_unmentioned_at(
+  field: [u8],
+  endpoint: Str,
+  examples: [Example],
+  outcomes: [Outcome],
+) -> Bool {
+  every path: List<Step> {
+    if spelling(path) == field {
+      not is_mentioned_at(path, endpoint, examples, outcomes) and every beneath: List<Step> {
+        not is_mentioned_at(path + beneath, endpoint, examples, outcomes)
+      }
+    }
+  }
+}
+
+// Whether the map has just the fields that were seen, and that nobody who could belong there
+// mentions.
+spec fn are_unused_at(
+  fields: Map<Text, ExampleId>,
+  endpoint: Str,
+  seen: Sightings,
+  examples: [Example],
+  outcomes: [Outcome],
+) -> Bool {
+  (every field, _ in fields {
+    any path: List<Step> {
+      field.bytes == spelling(path)
+        and seen.has(path)
+        and not is_mentioned_at(path, endpoint, examples, outcomes)
+    }
+  })
+    and every path: List<Step> {
+      if seen.has(path) and not is_mentioned_at(path, endpoint, examples, outcomes) {
+        any field, _ in fields { field.bytes == spelling(path) }
+      }
+    }
+}
+
+spec fn Report.is_mentioned_at_by(self, endpoint: Str, id: ExampleId, path: [Step]) -> Bool {
+  any i, example in @examples {
+    could_belong(@outcomes[i], endpoint) and example.id == id and mentions(example.reply, path)
+  }
+}
+
+spec fn Report.has_mentioned_field_at(self, endpoint: Str, field: [u8]) -> Bool {
+  any path: List<Step> {
+    spelling(path) == field
+      and is_field(path)
+      and is_mentioned_at(path, endpoint, @examples, @outcomes)
+  }
+}
+
+proof fn unused_by_any_reading(
+  fields: Map<Text, ExampleId>,
+  endpoint: Str,
+  seen: Sightings,
+  examples: [Example],
+  outcomes: [Outcome],
+) {
+  require are_unused_at(fields, endpoint, seen, examples, outcomes)
+  claim every field, _ in fields { is_unmentioned_at(field, endpoint, examples, outcomes) }
+
+  prove every path: List<Step> {
+    if not is_mentioned_at(path, endpoint, examples, outcomes) {
+      is_unmentioned_at(spelling(path), endpoint, examples, outcomes)
+    }
+  } by {
+    unmentioned_at_by_any_reading(path, endpoint, examples, outcomes)
+  }
+}
+
+proof fn unmentioned_at_by_any_reading(
+  unused: [Step],
+  endpoint: Str,
+  examples: [Example],
+  outcomes: [Outcome],
+) {
+  claim if not is_mentioned_at(unused, endpoint, examples, outcomes) {
+    is_unmentioned_at(spelling(unused), endpoint, examples, outcomes)
+  }
+
+  only_path_with_its_text(unused)
+  prove every example in examples {
+    every beneath: List<Step> {
+      if mentions(example.reply, unused + beneath) { mentions(example.reply, unused) }
+    }
+  } by {
+    usage.mentioning_a_field_mentions_its_parents(example.reply, unused, beneath)
+  }
+}
