@@ -74,6 +74,19 @@ fn replay_all<State: Owned, E: Shown>(
       sightings.has(path) == any value.parse returned reply { usage.has_field(reply, path) }
     }
 
+    // And at each endpoint, they're just those of the replies to the examples placed there.
+    invariant replay.replay.calls.size == outcomes.size
+    invariant every endpoint, seen in sightings_at {
+      every path: List<Step> {
+        seen.has(path) == report.had_field_at(
+          path,
+          endpoint,
+          outcomes,
+          replay.replay.calls.map(call => call.result?.reply),
+        )
+      }
+    }
+
     placement = placement_of(example.request)
     run = replay.replay(example, set_up, respond)
     if run.reply is some(reply) {

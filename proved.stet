@@ -4,8 +4,9 @@ import ./contracts { Contract, Report }
 import ./src/contract { all_examples }
 import ./src/contradictions { are_complete, are_real }
 import ./src/matching { mismatches }
-import ./src/path { Step, path_text }
-import ./src/report { examples_of }
+import ./src/path { Step, path_text, spelling }
+import ./src/replay
+import ./src/report { examples_of, had_field_at, is_mentioned_at }
 import ./src/shape { Shape, satisfies }
 import ./src/usage { has_field, is_mentioned, is_unmentioned }
 import ./src/value { Value }
@@ -99,7 +100,7 @@ spec fn count_set_up(calls: [CallOf<Provider.set_up>]) -> Int {
   calls.count(call => call.result is some(some(_)))
 }
 
-// These hold with endpoints and without, so naming them changes no verdict or contradiction.
+// The same rules decide verdicts and contradictions, with endpoints and without.
 pub fn verify_any_provider(all: [Contract], endpoints: List<Text>?) -> Report {
   spec examples = all_examples(all)
 
@@ -189,6 +190,53 @@ pub fn verify_any_provider(all: [Contract], endpoints: List<Text>?) -> Report {
       }
       some(none) => result.outcomes[i].placement is :no_route
       none => result.outcomes[i].placement is :router_failed(_)
+    }
+  }
+
+  // Each replay gives the provider's reply to that very example, if there was one that can be read.
+  claim replay.replay.calls.size == examples.size
+  claim every i, start in Provider.set_up.calls {
+    if replay.replay.calls[i].result?.reply is some(reply) {
+      start.result is some(some(_))
+        and Provider.respond.calls.get(count_set_up(Provider.set_up.calls[..i])) is some(call)
+        and call.result is some(text)
+        and value.parse(text) returns found
+        and identical(found, reply)
+    } else {
+      not (start.result is some(some(_))
+        and Provider.respond.calls.get(count_set_up(Provider.set_up.calls[..i])) is some(call)
+        and call.result is some(text)
+        and value.parse(text) returns _)
+    }
+  }
+
+  // An endpoint's map has just the fields that the replies to examples placed there had, and that
+  // no example that could belong there mentions.
+  claim every endpoint, fields in result.unused_at {
+    every field, _ in fields {
+      any path: List<Step> {
+        field.bytes == spelling(path)
+          and had_field_at(
+            path,
+            endpoint,
+            result.outcomes,
+            replay.replay.calls.map(call => call.result?.reply),
+          )
+          and not is_mentioned_at(path, endpoint, examples, result.outcomes)
+      }
+    }
+  }
+
+  claim every endpoint, fields in result.unused_at {
+    every path: List<Step> {
+      if had_field_at(
+        path,
+        endpoint,
+        result.outcomes,
+        replay.replay.calls.map(call => call.result?.reply),
+      ) and not is_mentioned_at(path, endpoint, examples, result.outcomes) {
+        any field, _ in fields { field.bytes == spelling(path) }
+      }
     }
   }
 

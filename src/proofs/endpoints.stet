@@ -114,3 +114,19 @@ proof fn unmentioned_at_by_any_reading(
     usage.mentioning_a_field_mentions_its_parents(example.reply, unused, beneath)
   }
 }
+
+// Whether the reply to some example that's placed at the endpoint had this field.
+pub spec fn had_field_at(
+  path: [Step],
+  endpoint: Str,
+  outcomes: [Outcome],
+  replies: [Value?],
+) -> Bool {
+  any i, outcome in outcomes {
+    outcome.placement is :at(name)
+      and name == endpoint
+      and i < replies.size
+      and replies[i] is some(reply)
+      and usage.has_field(reply, path)
+  }
+}
