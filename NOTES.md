@@ -1,7 +1,11 @@
 # Notes
 
 ## Open questions
-None.
+- **Does "programs that verify without endpoints work unchanged" cover one that takes an `Outcome`
+  apart, or prints it whole?** Each outcome has to say its endpoint, so `Outcome` has a third field,
+  `placement`, with a default. Reading, building and comparing outcomes work as before. But the
+  pattern `Outcome { example, verdict }` now needs `..`, and `"{outcome}"` shows the new field. The
+  alternative is a second kind of outcome, and so of report, for runs with endpoints.
 
 ## Rules that must always hold
 1. An extra field in a reply never breaks a caller, however deep it is and whatever it holds.
@@ -57,6 +61,8 @@ None.
 - Answers to questions are in the contracts' order.
 - A question checks its endpoint first, then any new value, and then its field. A report that was
   made without endpoints knows none.
+- A field that's unknown at an endpoint fails with the same `UnknownField` as for the whole service,
+  whose message doesn't name the endpoint.
 - With endpoints, a placed example's heading among the failures ends with its endpoint. The section
   on unused fields gives way to one for each endpoint, then the endpoints that nobody calls, and
   then the unplaced examples with their reasons. An empty section is left out.

@@ -57,8 +57,8 @@ It prints:
 that's `Shown`, which fails just that example. A panic in either ends the run, with no report. To
 have it fail just its example, call your code inside `tasks.isolated`.
 
-demo/ has a larger program, with three callers' files and a report that has failures in it. Build it
-with `stet build demo/main.stet -o tmp/demo`, and run tmp/demo.
+demo/ has a larger program, with four callers' files, several endpoints and a report that has
+failures in it. Build it with `stet build demo/main.stet -o tmp/demo`, and run tmp/demo.
 
 ## Writing a contract
 
@@ -85,7 +85,7 @@ can't go unchecked.
 | | |
 |-|-|
 | `passed()` | Whether there were examples, all were verified, and none contradicts another |
-| `outcomes` | Each example's verdict: `verified`, `broken` with its mismatches, `unknown_condition`, `set_up_failed`, `provider_failed` or `not_json` |
+| `outcomes` | Each example's verdict: `verified`, `broken` with its mismatches, `unknown_condition`, `set_up_failed`, `provider_failed` or `not_json`. It also has the example's `placement`, as below |
 | `failures_by_caller()` | The outcomes that aren't `verified`, by caller |
 | `contradictions` | Each request and condition whose examples no reply could satisfy. Its `conflicts` are the places where they disagree |
 | `unused` | A map from each field that a reply had and no contract mentions, to the first example whose reply had it |
@@ -97,11 +97,63 @@ quoted, as in `["$ref"]`, unless it's made of ASCII letters, digits, `_` and `-`
 share their fields, so `lines[0].sku` isn't one. Asking about a field that no contract or reply has
 fails with `UnknownField`, so a typo isn't answered with "nobody".
 
+## Endpoints
+
+Replies from different endpoints share names such as `id` and `status`, so a caller who needs
+`status` from orders would hide that nobody needs it from users. To tell them apart, verify with a
+list of your endpoints' names and a router. Your callers' contracts don't change, and nor does any
+verdict, any contradiction or whether the run passes.
+
+```stet
+// Takes the request's JSON, as `respond` gets it, and returns its endpoint's name or none.
+fn route(request: Str) -> Text? {
+  if json.parse(request).at("order").has_value() { "orders" } else { none }
+}
+```
+
+Add that and `import json` to the program above, and make its report this way:
+
+```stet
+all = [Contract.parse(billing)]
+report = contracts.verify_endpoints(all, ["orders", "health"], route, set_up, respond)
+```
+
+Its text is then:
+
+    Passed: 1 of 1 example verified.
+
+    Fields that nobody relies on at "orders":
+      fax, in the reply to billing "reads a total"
+
+    Endpoints that nobody calls:
+      "health"
+
+The router may use ports and fail, as the other two functions may. An example is *unplaced* if the
+router names no endpoint, fails, or gives a name that isn't listed. It's still run and judged, and
+the text lists it under `Examples with no endpoint:` with the reason. Since it could belong
+anywhere, the examples that *count at* an endpoint are those placed there and all the unplaced ones.
+
+So one unplaced example keeps every endpoint from being called unused. If a request is meant to
+match no route, you can give it an endpoint of its own to keep it placed, as the demo does with `"no
+route"`.
+
+| | |
+|-|-|
+| An outcome's `placement` | `at(endpoint)`, or why it's unplaced: `no_route`, `router_failed(reason)` or `unlisted(name)`. Without endpoints it's `not_asked` |
+| `unused_at` | A map like `unused` for each endpoint, in the list's order. It has the fields that replies to the examples placed there had, and that no example counting there mentions |
+| `unused_endpoints` | The endpoints at which no example counts, in the list's order |
+| `who_calls(endpoint)` | The examples that count there |
+| `who_relies_on_at(endpoint, field)`, `who_would_break_at(endpoint, field, change)` | The answers above, over just the examples that count there |
+
+Asking about an endpoint that isn't listed fails with `UnknownEndpoint`. A field is an
+`UnknownField` at an endpoint if no example counting there mentions it, and no reply to one placed
+there had it. `unused` and the questions without an endpoint still cover the whole service.
+
 ## What's proved, and what's tested
 
-The proofs start from contracts and replies that have been read. Those about `verify` are for a
-provider that may answer or fail in any way, with an Int as its state. They all cover calls that
-return, and don't rule out a panic.
+The proofs start from contracts and replies that have been read. Those about `verify` hold for
+`verify_endpoints` too. They're for a provider and a router that may answer or fail in any way, with
+an Int as the provider's state. They all cover calls that return, and don't rule out a panic.
 
 | Proved | Where the proof stops |
 |-|-|
@@ -114,12 +166,17 @@ return, and don't rule out a panic.
 | If no reply could satisfy them all, the report has a contradiction for them. | It supposes that each part of each example could be met by itself. That's only tested of contracts, and isn't so of a `$min` above 2^48. That every place is listed, with its path and everyone who expects something there, is only tested. |
 | `who_would_break` names every example for which the change could spoil a reply, and only examples that mention the field. | That it leaves out one that mentions the field but wouldn't break is only tested. |
 | `who_relies_on` names just the examples that mention the field. Both questions get an answer for every field that a contract mentions, if any new value can be read. | That an unused field gets "nobody", and a misspelled one `UnknownField`, is only tested. |
+| The router is asked once for each example, with its request. An example is placed exactly when the router names a listed endpoint, and otherwise its outcome says which of the three things happened. | The words of a router's failure are only tested. |
+| Whatever the router says, the rules above decide which examples are verified, which requests have contradictions, and whether the run passes. | That the two kinds of run give the very same verdicts and conflicts is only tested. A router that changes what your provider reads could change its replies. |
+| A field is in an endpoint's map exactly when a reply to an example placed there had it, and no example counting there mentions it or anything beneath it. An endpoint is unused exactly when it's listed and no example counts there. | Their order, and that each field has the first example that had it, are only tested. |
+| `who_calls` names just the examples that count at the endpoint. The rules above for the other two questions hold at an endpoint, over those examples. All three fail with `UnknownEndpoint` exactly when it isn't listed. | The answers' order, that two examples with one name are both given, and which unmentioned fields are unknown there, are only tested. |
 
 Reading contracts, requests and replies is only tested, and so is a report's wording:
 - tests/model.tests compares the whole package with a plain model, on replies two levels deep. It
-  has several callers, requests and conditions, and fields that become values, lists or objects.
+  has several callers, requests, conditions and endpoints, and fields that become values, lists or
+  objects.
 - tests/spelling.tests tries names and strings that differ only in case, spaces, a `$` or an accent.
 - tests/requests.tests checks what the provider is sent, and which requests count as the same.
 
-test/large.stet runs 20,000 examples, an object of 200,000 fields and a list of 200,000 items that
-two callers disagree about. Each takes about a second or less.
+test/large.stet runs 20,000 examples, an object of 200,000 fields, a list of 200,000 items that two
+callers disagree about, and 21,000 examples over 1,000 endpoints. Each takes about a second or less.

@@ -5,13 +5,13 @@ test "the demo blames only the mobile team's contract" {
   code = with Console = edit stdout, Log = FakeLog.new() { main() }
   expect code == 1
   expect stdout.out.utf8_lossy() == """
-    Failed: 3 of 5 examples verified.
+    Failed: 5 of 7 examples verified.
 
     Failures for mobile:
-      "shows an order"
+      "shows an order" at "orders"
         id: expected a string, but found 7
         arrives: expected a string or null, but it's missing
-      "shows a refund"
+      "shows a refund" at "orders"
         the provider doesn't know the condition "order 7 is refunded"
 
     Contradictions:
@@ -21,14 +21,21 @@ test "the demo blames only the mobile team's contract" {
           mobile "shows an order" expects a string
           shipping "packs an order" expects an integer
 
-    Fields that nobody relies on:
+    Fields that nobody relies on at "orders":
       customer.fax, in the reply to billing "prices an order"
       lines[].warehouse, in the reply to billing "prices an order"
+
+    Fields that nobody relies on at "customers":
+      status, in the reply to mailer "greets a customer"
+      fax, in the reply to mailer "greets a customer"
+
+    Endpoints that nobody calls:
+      "health"
 
     If lines[].sku were removed, it would break:
       shipping "packs an order"
 
-    If status became "settled", it would break:
+    If status became "settled" at orders, it would break:
       billing "prices an order"
       mobile "shows a refund"
 
