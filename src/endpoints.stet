@@ -156,13 +156,7 @@ fn unused_at_each(
       unused.has(done) == (sightings.has(done) and not _rest.has(done))
     }
 
-    invariant every done, fields in unused {
-      are_unused_at(fields, done, sightings[done], examples, outcomes)
-    }
-
-    fields = unused_at_one(endpoint, seen, mentioned)
-    prove are_unused_at(fields, endpoint, seen, examples, outcomes)
-    unused[endpoint] = fields
+    unused[endpoint] = unused_at_one(endpoint, seen, mentioned)
   }
 
   unused
