@@ -1,18 +1,21 @@
 # Notes
 
 ## Open questions
-- **Does "programs that verify without endpoints work unchanged" cover one that takes an `Outcome`
-  apart, or prints it whole?** Each outcome has to say its endpoint, so `Outcome` has a third field,
-  `placement`, with a default. Reading, building and comparing outcomes work as before. But the
-  pattern `Outcome { example, verdict }` now needs `..`, and `"{outcome}"` shows the new field. The
-  alternative is a second kind of outcome, and so of report, for runs with endpoints.
+- **Should a contradiction fail a run that skipped some or all of its examples?** The report is "for
+  the run that was made", but rule 5 says that expectations are called contradictory exactly when no
+  reply could meet them all. So contradictions go by every contract, and one between two skipped
+  callers still fails the run, as it would a full one. The alternative is to leave out those that no
+  chosen caller has a part in, which would need an exception to rule 5.
+- **Should the router be asked about a skipped example?** Skipping only rules out its condition and
+  its reply, so it's asked, and the example counts where it would in a full run. The alternative is
+  to count it at every endpoint, which would hide unused fields and endpoints.
 
 ## Rules that must always hold
 1. An extra field in a reply never breaks a caller, however deep it is and whatever it holds.
 2. A missing field that a caller requires always breaks that caller, and so does a wrong value.
 3. A field is listed as unused only if no contract mentions it or anything beneath it, even a
-   contract whose examples failed or couldn't be run. In an endpoint's map, that goes by the
-   examples that count there: those placed there, and all the unplaced ones.
+   contract whose examples failed, were skipped or couldn't be run. In an endpoint's map, that goes
+   by the examples that count there: those placed there, and all the unplaced ones.
 4. An example whose starting condition can't be set up never counts as verified.
 5. Expectations are called contradictory exactly when no reply could meet them all.
 6. When I ask who would break if a field changed, nobody who would break is left out.
@@ -20,6 +23,10 @@
    relies on it.
 8. When I ask who would break at an endpoint, nobody there who would break is left out.
 9. Naming endpoints never changes a verdict, a contradiction or whether the run passes.
+10. A skipped example never has its condition set up or its request answered, and never counts as
+    verified.
+11. An example that's run is judged just as it would be in a full run.
+12. A run that skipped anything says so.
 
 ## Other rules
 - A contract's file may nest 100 levels deep. A reply may nest to any depth, but its fields below
@@ -48,12 +55,13 @@
 - A conflict lists every example for that request that expects something at that place, even
   one that agrees with each of the others. Nothing beneath that place is reported until it's mended.
 - Expectations that a null, a missing field or an empty list would reconcile aren't contradictory.
-- `who_would_break` goes by the contracts alone. So it names an example that couldn't be run, and
-  one that needs the field only when an optional parent is there or a list has items.
+- `who_would_break` goes by the contracts alone. So it names an example that was skipped or couldn't
+  be run, and one that needs the field only when an optional parent is there or a list has items.
 - A report's text escapes line breaks and other control characters in a caller's name and in the
   provider's and the router's failures. Its data has them as they were.
 - The router is asked once for each example, just before its condition is set up, and so even if
-  that fails. It's given the request as the provider gets it.
+  that fails. A skipped example is asked about in its turn. The router is given the request as the
+  provider gets it, and isn't asked at all if a chosen caller is unknown.
 - Endpoints' names are compared exactly. One that's listed twice counts once, in its first place.
   The list may be empty, and then every example is unplaced.
 - The reply to an unplaced example adds fields to the map for the whole service, and to no
@@ -66,3 +74,7 @@
 - With endpoints, a placed example's heading among the failures ends with its endpoint. The section
   on unused fields gives way to one for each endpoint, then the endpoints that nobody calls, and
   then the unplaced examples with their reasons. An empty section is left out.
+- A skipped example that's unplaced is listed in the text with the other unplaced ones, since it
+  counts at every endpoint too.
+- A field that only a skipped example's reply would have had, and that no contract mentions, is an
+  `UnknownField` in that run.
