@@ -66,7 +66,7 @@ fn replay_all<State: Owned, E: Shown>(
   respond: fn(edit State, Str) -> Text fails E,
 ) -> Report {
   examples = contract.all_examples(contracts)
-  var outcomes = List<Outcome>(), sightings = usage.Sightings.new()
+  var placements = List<Placement>(), outcomes = List<Outcome>(), sightings = usage.Sightings.new()
   var sightings_at = Map.of(endpoints, name => (copy name, usage.Sightings.new()))
   for example in examples {
     // The fields that have been seen are just those of the replies so far.
@@ -88,6 +88,7 @@ fn replay_all<State: Owned, E: Shown>(
     }
 
     placement = placement_of(example.request)
+    placements.push(placement)
     run = replay.replay(example, set_up, respond)
     if run.reply is some(reply) {
       sightings.add(reply, example.id)
@@ -97,5 +98,5 @@ fn replay_all<State: Owned, E: Shown>(
     outcomes.push(Outcome { example: example.id, verdict: run.verdict, placement })
   }
 
-  report.new(examples, outcomes, sightings, sightings_at)
+  report.new(examples, placements, outcomes, sightings, sightings_at)
 }

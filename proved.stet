@@ -6,7 +6,7 @@ import ./src/contradictions { are_complete, are_real }
 import ./src/matching { mismatches }
 import ./src/path { Step, path_text, spelling }
 import ./src/replay
-import ./src/report { examples_of, had_field_at, is_mentioned_at }
+import ./src/report { examples_of, had_field_at, is_mentioned_at, placements_of }
 import ./src/shape { Shape, satisfies }
 import ./src/usage { has_field, is_mentioned, is_unmentioned }
 import ./src/value { Value }
@@ -108,6 +108,7 @@ pub fn verify_any_provider(all: [Contract], endpoints: List<Text>?) -> Report {
   claim identical(examples_of(result), examples)
   claim result.outcomes.size == examples.size
   claim every i, example in examples { result.outcomes[i].example == example.id }
+  claim every i, outcome in result.outcomes { outcome.placement == placements_of(result)[i] }
 
   // An example is verified only if its own starting condition was set up.
   claim Provider.set_up.calls.size == examples.size
@@ -222,7 +223,7 @@ pub fn verify_any_provider(all: [Contract], endpoints: List<Text>?) -> Report {
             result.outcomes,
             replay.replay.calls.map(call => call.result?.reply),
           )
-          and not is_mentioned_at(path, endpoint, examples, result.outcomes)
+          and not is_mentioned_at(path, endpoint, examples, placements_of(result))
       }
     }
   }
@@ -234,7 +235,7 @@ pub fn verify_any_provider(all: [Contract], endpoints: List<Text>?) -> Report {
         endpoint,
         result.outcomes,
         replay.replay.calls.map(call => call.result?.reply),
-      ) and not is_mentioned_at(path, endpoint, examples, result.outcomes) {
+      ) and not is_mentioned_at(path, endpoint, examples, placements_of(result)) {
         any field, _ in fields { field.bytes == spelling(path) }
       }
     }

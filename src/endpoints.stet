@@ -14,8 +14,9 @@ pub fn Report.who_calls(self, endpoint: Str) -> List<ExampleId> fails UnknownEnd
   claim succeeds == @unused_at.has(endpoint)
   claim if succeeds {
     every id: ExampleId {
-      result.has(id)
-        == any i, example in @examples { could_belong(@outcomes[i], endpoint) and example.id == id }
+      result.has(id) == any i, example in @examples {
+        could_belong(@placements[i], endpoint) and example.id == id
+      }
     }
   }
 
@@ -52,7 +53,7 @@ pub fn Report.who_would_break_at(self, endpoint: Str, field: Str, change: Change
           :becomes(text) => value.parse(text) returns new and can_spoil(example.reply, path, new)
         }
 
-        if could_belong(@outcomes[i], endpoint) and would_break { result.has(example.id) }
+        if could_belong(@placements[i], endpoint) and would_break { result.has(example.id) }
       }
     }
   }
@@ -92,7 +93,7 @@ fn Report.used_path_at(self, endpoint: Str, field: Str) -> List<Step>? fails Unk
       if result is some(found) {
         found == path
       } else {
-        not is_mentioned_at(path, endpoint, @examples, @outcomes)
+        not is_mentioned_at(path, endpoint, @examples, @placements)
       }
     }
   }
@@ -109,20 +110,20 @@ fn Report.used_path_at(self, endpoint: Str, field: Str) -> List<Step>? fails Unk
 
 fn Report.examples_at(self, endpoint: Str) -> List<read Example> {
   claim every i, example in @examples {
-    if could_belong(@outcomes[i], endpoint) {
+    if could_belong(@placements[i], endpoint) {
       any each in result { identical(each, example) }
     }
   }
 
   claim every each in result {
     any i, example in @examples {
-      could_belong(@outcomes[i], endpoint) and identical(each, example)
+      could_belong(@placements[i], endpoint) and identical(each, example)
     }
   }
 
   var found = List<read Example>()
   for i, example in @examples {
-    if @outcomes[i].placement.counts_at(endpoint) { found.push(example) }
+    if @placements[i].counts_at(endpoint) { found.push(example) }
   }
 
   found
@@ -132,25 +133,25 @@ fn Report.examples_at(self, endpoint: Str) -> List<read Example> {
 fn unused_at_each(
   sightings: Map<Text, Sightings>,
   examples: [Example],
-  outcomes: [Outcome],
+  placements: [Placement],
 ) -> Map<Text, Map<Text, ExampleId>> {
-  require outcomes.size == examples.size
+  require placements.size == examples.size
 
   claim every endpoint: Text { result.has(endpoint) == sightings.has(endpoint) }
   claim every endpoint, fields in result {
-    are_unused_at(fields, endpoint, sightings[endpoint], examples, outcomes)
+    are_unused_at(fields, endpoint, sightings[endpoint], examples, placements)
   }
 
   claim every endpoint, fields in result {
-    every field, _ in fields { is_unmentioned_at(field, endpoint, examples, outcomes) }
+    every field, _ in fields { is_unmentioned_at(field, endpoint, examples, placements) }
   } by {
-    unused_by_any_reading(fields, endpoint, sightings[endpoint], examples, outcomes)
+    unused_by_any_reading(fields, endpoint, sightings[endpoint], examples, placements)
   }
 
   var unused = Map<Text, Map<Text, ExampleId>>()
   if sightings.is_empty() { return unused }
 
-  mentioned = gather_mentions(examples, outcomes)
+  mentioned = gather_mentions(examples, placements)
   for endpoint, seen in sightings {
     invariant every done: Text {
       unused.has(done) == (sightings.has(done) and not _rest.has(done))
@@ -186,16 +187,16 @@ fn Mentions.has(self, endpoint: Str, path: [Step]) -> Bool {
   @unplaced.has(path) or (@placed.get(endpoint) is some(paths) and paths.has(path))
 }
 
-fn gather_mentions(examples: [Example], outcomes: [Outcome]) -> Mentions {
-  require outcomes.size == examples.size
+fn gather_mentions(examples: [Example], placements: [Placement]) -> Mentions {
+  require placements.size == examples.size
 
   claim every endpoint: Text, path: List<Step> {
-    result.has(endpoint, path) == is_mentioned_at(path, endpoint, examples, outcomes)
+    result.has(endpoint, path) == is_mentioned_at(path, endpoint, examples, placements)
   }
 
   var found = Mentions { placed: Map(), unplaced: Set() }
   for i, example in examples {
-    if outcomes[i].placement is :at(endpoint) {
+    if placements[i] is :at(endpoint) {
       usage.add_mentions(example.reply, [], edit found.placed.get_or_insert(endpoint, Set()))
     } else {
       usage.add_mentions(example.reply, [], edit found.unplaced)
@@ -205,15 +206,15 @@ fn gather_mentions(examples: [Example], outcomes: [Outcome]) -> Mentions {
   found
 }
 
-fn uncalled(endpoints: [Text], outcomes: [Outcome]) -> List<Text> {
+fn uncalled(endpoints: [Text], placements: [Placement]) -> List<Text> {
   claim every endpoint: Text {
-    result.has(endpoint) == (endpoints.has(endpoint) and not is_called(endpoint, outcomes))
+    result.has(endpoint) == (endpoints.has(endpoint) and not is_called(endpoint, placements))
   }
 
   var called = Set<Text>()
-  for outcome in outcomes {
+  for placement in placements {
     // An unplaced example could belong to any of them.
-    :at(endpoint) = outcome.placement else return []
+    :at(endpoint) = placement else return []
     called.add(endpoint)
   }
 
@@ -227,6 +228,10 @@ fn Report.endpoint_sections(self) -> List<Text> {
   }
 
   lines += section("Endpoints that nobody calls:", @unused_endpoints.map(name => json.quote(name)))
-  unplaced = @outcomes.filter_map(outcome => "{outcome.example}: {try outcome.placement.problem()}")
+  var unplaced = List<Text>()
+  for i, example in @examples {
+    if @placements[i].problem() is some(problem) { unplaced.push("{example.id}: {problem}") }
+  }
+
   lines + section("Examples with no endpoint:", unplaced)
 }

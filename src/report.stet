@@ -33,24 +33,27 @@ pub type Report {
   pub readonly unused_endpoints: List<Text>,
 
   examples: List<Example>,
+  placements: List<Placement>,  // There's one for each of the examples.
   mentioned: Map<Text, List<Step>>,
 }
   claim every field, _ in @unused { is_unmentioned(field, @examples) }
   claim is_index_of(@mentioned, @examples)
+  claim @placements.size == @examples.size
   claim @outcomes.size == @examples.size
 
   // Nothing is called unused while an example that could belong there relies on it.
   claim every endpoint, fields in @unused_at {
-    every field, _ in fields { is_unmentioned_at(field, endpoint, @examples, @outcomes) }
+    every field, _ in fields { is_unmentioned_at(field, endpoint, @examples, @placements) }
   }
 
   claim every endpoint: Text {
     @unused_endpoints.has(endpoint)
-      == (@unused_at.has(endpoint) and not is_called(endpoint, @outcomes))
+      == (@unused_at.has(endpoint) and not is_called(endpoint, @placements))
   }
 
 // The examples that a report's answers are about.
 pub spec fn examples_of(report: Report) -> [Example] { report.examples }
+pub spec fn placements_of(report: Report) -> [Placement] { report.placements }
 
 // Whether the map has each field that the examples mention, under its own text.
 spec fn is_index_of(index: Map<Text, List<Step>>, examples: [Example]) -> Bool {
@@ -76,20 +79,23 @@ pub UnknownField is Shown {
 
 pub fn new(
   take examples: List<Example>,
+  take placements: List<Placement>,
   take outcomes: List<Outcome>,
   sightings: Sightings,
   sightings_at: Map<Text, Sightings>,
 ) -> Report {
+  require placements.size == examples.size
   require outcomes.size == examples.size
 
   mentioned = index_fields(examples)
   Report {
     contradictions: contradictions.find(examples),
     unused: sightings.unused(examples),
-    unused_at: unused_at_each(sightings_at, examples, outcomes),
-    unused_endpoints: uncalled(sightings_at.keys(), outcomes),
+    unused_at: unused_at_each(sightings_at, examples, placements),
+    unused_endpoints: uncalled(sightings_at.keys(), placements),
     outcomes,
     examples,
+    placements,
     mentioned,
   }
 }
@@ -249,7 +255,7 @@ pub Report is Shown {
     }
 
     // Without endpoints the router is never asked, and with no examples no field is unused.
-    if @outcomes.any(outcome => outcome.placement is :not_asked) {
+    if @placements.any(placement => placement is :not_asked) {
       lines += section("Fields that nobody relies on:", field_lines(@unused))
     } else {
       lines += @endpoint_sections()

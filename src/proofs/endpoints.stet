@@ -3,22 +3,22 @@
 part of report
 
 // Only an example that's placed at another endpoint is known not to belong to this one.
-spec fn could_belong(outcome: Outcome, endpoint: Str) -> Bool {
-  not (outcome.placement is :at(other) and other != endpoint)
+spec fn could_belong(placement: Placement, endpoint: Str) -> Bool {
+  not (placement is :at(other) and other != endpoint)
 }
 
-spec fn is_called(endpoint: Str, outcomes: [Outcome]) -> Bool {
-  any outcome in outcomes { could_belong(outcome, endpoint) }
+spec fn is_called(endpoint: Str, placements: [Placement]) -> Bool {
+  any placement in placements { could_belong(placement, endpoint) }
 }
 
 pub spec fn is_mentioned_at(
   path: [Step],
   endpoint: Str,
   examples: [Example],
-  outcomes: [Outcome],
+  placements: [Placement],
 ) -> Bool {
   any i, example in examples {
-    i < outcomes.size and could_belong(outcomes[i], endpoint) and mentions(example.reply, path)
+    i < placements.size and could_belong(placements[i], endpoint) and mentions(example.reply, path)
   }
 }
 
@@ -28,12 +28,12 @@ spec fn is_unmentioned_at(
   field: [u8],
   endpoint: Str,
   examples: [Example],
-  outcomes: [Outcome],
+  placements: [Placement],
 ) -> Bool {
   every path: List<Step> {
     if spelling(path) == field {
-      not is_mentioned_at(path, endpoint, examples, outcomes) and every beneath: List<Step> {
-        not is_mentioned_at(path + beneath, endpoint, examples, outcomes)
+      not is_mentioned_at(path, endpoint, examples, placements) and every beneath: List<Step> {
+        not is_mentioned_at(path + beneath, endpoint, examples, placements)
       }
     }
   }
@@ -46,17 +46,17 @@ spec fn are_unused_at(
   endpoint: Str,
   seen: Sightings,
   examples: [Example],
-  outcomes: [Outcome],
+  placements: [Placement],
 ) -> Bool {
   (every field, _ in fields {
     any path: List<Step> {
       field.bytes == spelling(path)
         and seen.has(path)
-        and not is_mentioned_at(path, endpoint, examples, outcomes)
+        and not is_mentioned_at(path, endpoint, examples, placements)
     }
   })
     and every path: List<Step> {
-      if seen.has(path) and not is_mentioned_at(path, endpoint, examples, outcomes) {
+      if seen.has(path) and not is_mentioned_at(path, endpoint, examples, placements) {
         any field, _ in fields { field.bytes == spelling(path) }
       }
     }
@@ -64,7 +64,7 @@ spec fn are_unused_at(
 
 spec fn Report.is_mentioned_at_by(self, endpoint: Str, id: ExampleId, path: [Step]) -> Bool {
   any i, example in @examples {
-    could_belong(@outcomes[i], endpoint) and example.id == id and mentions(example.reply, path)
+    could_belong(@placements[i], endpoint) and example.id == id and mentions(example.reply, path)
   }
 }
 
@@ -72,7 +72,7 @@ spec fn Report.has_mentioned_field_at(self, endpoint: Str, field: [u8]) -> Bool 
   any path: List<Step> {
     spelling(path) == field
       and is_field(path)
-      and is_mentioned_at(path, endpoint, @examples, @outcomes)
+      and is_mentioned_at(path, endpoint, @examples, @placements)
   }
 }
 
@@ -81,17 +81,17 @@ proof fn unused_by_any_reading(
   endpoint: Str,
   seen: Sightings,
   examples: [Example],
-  outcomes: [Outcome],
+  placements: [Placement],
 ) {
-  require are_unused_at(fields, endpoint, seen, examples, outcomes)
-  claim every field, _ in fields { is_unmentioned_at(field, endpoint, examples, outcomes) }
+  require are_unused_at(fields, endpoint, seen, examples, placements)
+  claim every field, _ in fields { is_unmentioned_at(field, endpoint, examples, placements) }
 
   prove every path: List<Step> {
-    if not is_mentioned_at(path, endpoint, examples, outcomes) {
-      is_unmentioned_at(spelling(path), endpoint, examples, outcomes)
+    if not is_mentioned_at(path, endpoint, examples, placements) {
+      is_unmentioned_at(spelling(path), endpoint, examples, placements)
     }
   } by {
-    unmentioned_at_by_any_reading(path, endpoint, examples, outcomes)
+    unmentioned_at_by_any_reading(path, endpoint, examples, placements)
   }
 }
 
@@ -99,10 +99,10 @@ proof fn unmentioned_at_by_any_reading(
   unused: [Step],
   endpoint: Str,
   examples: [Example],
-  outcomes: [Outcome],
+  placements: [Placement],
 ) {
-  claim if not is_mentioned_at(unused, endpoint, examples, outcomes) {
-    is_unmentioned_at(spelling(unused), endpoint, examples, outcomes)
+  claim if not is_mentioned_at(unused, endpoint, examples, placements) {
+    is_unmentioned_at(spelling(unused), endpoint, examples, placements)
   }
 
   only_path_with_its_text(unused)
