@@ -3,6 +3,7 @@
 
 pub module
 
+import ./src/callers { choose }
 import ./src/contract
 import ./src/contradictions
 import ./src/matching
@@ -23,6 +24,7 @@ pub type Mismatch = matching.Mismatch
 pub type Outcome = report.Outcome
 pub type Placement = placement.Placement
 pub type Report = report.Report
+pub type UnknownCaller = callers.UnknownCaller
 pub type UnknownEndpoint = report.UnknownEndpoint
 pub type UnknownField = report.UnknownField
 pub type Verdict = replay.Verdict
@@ -38,7 +40,7 @@ pub fn verify<State: Owned, E: Shown>(
   set_up: fn(Str) -> State? fails E,
   respond: fn(edit State, Str) -> Text fails E,
 ) -> Report {
-  replay_all(contracts, [], _ => :not_asked, set_up, respond)
+  replay_all(contracts, _ => true, [], _ => :not_asked, set_up, respond)
 }
 
 // Does what `verify` does, and also reports on each of the provider's endpoints.
@@ -55,11 +57,34 @@ pub fn verify_endpoints<State: Owned, E: Shown>(
   respond: fn(edit State, Str) -> Text fails E,
 ) -> Report {
   listed = Set.of(endpoints)
-  replay_all(contracts, endpoints, request => place(request, listed, route), set_up, respond)
+  replay_all(
+    contracts,
+    _ => true,
+    endpoints,
+    request => place(request, listed, route),
+    set_up,
+    respond,
+  )
+}
+
+// Does what `verify` does, but runs only the examples of the callers that are named. If a name is
+// no contract's caller, it fails before anything is run.
+//
+// The other examples are skipped, and have no outcomes. What they expect still counts, for
+// contradictions, for unused fields and in the answers to questions.
+pub fn verify_callers<State: Owned, E: Shown>(
+  contracts: [Contract],
+  names: [Text],
+  set_up: fn(Str) -> State? fails E,
+  respond: fn(edit State, Str) -> Text fails E,
+) -> Report fails UnknownCaller {
+  chosen = choose(names, contracts)
+  replay_all(contracts, caller => chosen.has(caller), [], _ => :not_asked, set_up, respond)
 }
 
 fn replay_all<State: Owned, E: Shown>(
   contracts: [Contract],
+  is_chosen: fn(Str) -> Bool,
   endpoints: [Text],
   placement_of: fn(Str) -> Placement,
   set_up: fn(Str) -> State? fails E,
@@ -89,6 +114,8 @@ fn replay_all<State: Owned, E: Shown>(
 
     placement = placement_of(example.request)
     placements.push(placement)
+    if not is_chosen(example.id.caller) { continue }
+
     run = replay.replay(example, set_up, respond)
     if run.reply is some(reply) {
       sightings.add(reply, example.id)

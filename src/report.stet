@@ -16,8 +16,11 @@ import ./value { Value }
 pub data Outcome { example: ExampleId, verdict: Verdict, placement: Placement = :not_asked }
 
 pub type Report {
-  // There's one for each example, in the order of the contracts.
+  // There's one for each example that was run, in the order of the contracts.
   pub readonly outcomes: List<Outcome>,
+
+  // How many examples weren't run, because their callers weren't chosen.
+  pub readonly skipped: Size,
 
   pub readonly contradictions: List<Contradiction>,
 
@@ -33,13 +36,13 @@ pub type Report {
   pub readonly unused_endpoints: List<Text>,
 
   examples: List<Example>,
-  placements: List<Placement>,  // There's one for each of the examples.
+  placements: List<Placement>,  // There's one for each example, even one that was skipped.
   mentioned: Map<Text, List<Step>>,
 }
   claim every field, _ in @unused { is_unmentioned(field, @examples) }
   claim is_index_of(@mentioned, @examples)
   claim @placements.size == @examples.size
-  claim @outcomes.size == @examples.size
+  claim @outcomes.size + @skipped == @examples.size
 
   // Nothing is called unused while an example that could belong there relies on it.
   claim every endpoint, fields in @unused_at {
@@ -85,10 +88,11 @@ pub fn new(
   sightings_at: Map<Text, Sightings>,
 ) -> Report {
   require placements.size == examples.size
-  require outcomes.size == examples.size
+  require outcomes.size <= examples.size
 
   mentioned = index_fields(examples)
   Report {
+    skipped: examples.size - outcomes.size,
     contradictions: contradictions.find(examples),
     unused: sightings.unused(examples),
     unused_at: unused_at_each(sightings_at, examples, placements),
@@ -112,8 +116,8 @@ fn index_fields(examples: [Example]) -> Map<Text, List<Step>> {
   index
 }
 
-// Whether every example was verified, and none contradicts another.
-// A run with no examples doesn't pass, since that usually means that the contracts weren't found.
+// Whether every example that was run was verified, and no example contradicts another.
+// A run with no outcomes doesn't pass, since that usually means that the contracts weren't found.
 pub fn Report.passed(self) -> Bool {
   claim result
     == (@outcomes.size > 0
@@ -125,7 +129,7 @@ pub fn Report.passed(self) -> Bool {
     and @outcomes.all(outcome => outcome.verdict is :verified)
 }
 
-// Returns the examples that weren't verified, for each caller that has any.
+// Returns the examples that were run and not verified, for each caller that has any.
 pub fn Report.failures_by_caller(self) -> Map<Text, List<Outcome>> {
   claim every outcome in @outcomes {
     outcome.verdict is :verified
@@ -168,7 +172,8 @@ fn relies_on(example: Example, path: [Step]) -> Bool {
 }
 
 // Returns the examples that wouldn't accept a change to a field. It goes by the contracts, so it
-// includes examples that couldn't be run. It fails with a json.Error if the new value isn't JSON.
+// includes examples that were skipped or couldn't be run. It fails with a json.Error if the new
+// value isn't JSON.
 pub fn Report.who_would_break(self, field: Str, change: Change) -> List<ExampleId>
     fails UnknownField | json.Error {
   // Nobody is left out whose reply the change could spoil.
@@ -228,12 +233,7 @@ spec fn Report.has_mentioned_field(self, field: [u8]) -> Bool {
 
 pub Report is Shown {
   fn text(self) -> Text {
-    verified = @outcomes.count(outcome => outcome.verdict is :verified)
-    total = @outcomes.size.with_noun("example", "examples")
-    var lines: List<Text> = [
-      "{if @passed() { "Passed" } else { "Failed" }}: {verified.with_commas()} of {total} verified.",
-    ]
-
+    var lines: List<Text> = [@summary()]
     for caller, failures in @failures_by_caller() {
       lines += ["", "Failures for {on_one_line(caller)}:"]
       for failure in failures {
@@ -263,6 +263,14 @@ pub Report is Shown {
 
     lines.join("\n")
   }
+}
+
+fn Report.summary(self) -> Text {
+  word = if @passed() { "Passed" } else { "Failed" }
+  verified = @outcomes.count(outcome => outcome.verdict is :verified)
+  total = @outcomes.size.with_noun("example", "examples")
+  skipped = if @skipped > 0 { ", {@skipped.with_commas()} skipped" } else { "" }
+  "{word}: {verified.with_commas()} of {total} verified{skipped}."
 }
 
 // A section with no entries is left out.
