@@ -82,6 +82,29 @@ pub fn verify_callers<State: Owned, E: Shown>(
   replay_all(contracts, caller => chosen.has(caller), [], _ => :not_asked, set_up, respond)
 }
 
+// Does what `verify_endpoints` does, but chooses callers as `verify_callers` does.
+//
+// `route` is still asked about a skipped example, so that it counts where it would in a full run.
+pub fn verify_callers_with_endpoints<State: Owned, E: Shown>(
+  contracts: [Contract],
+  names: [Text],
+  endpoints: [Text],
+  route: fn(Str) -> Text? fails E,
+  set_up: fn(Str) -> State? fails E,
+  respond: fn(edit State, Str) -> Text fails E,
+) -> Report fails UnknownCaller {
+  chosen = choose(names, contracts)
+  listed = Set.of(endpoints)
+  replay_all(
+    contracts,
+    caller => chosen.has(caller),
+    endpoints,
+    request => place(request, listed, route),
+    set_up,
+    respond,
+  )
+}
+
 fn replay_all<State: Owned, E: Shown>(
   contracts: [Contract],
   is_chosen: fn(Str) -> Bool,

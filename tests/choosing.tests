@@ -158,3 +158,60 @@ test "a contradiction is reported whoever was chosen" {
   expect names(report.contradictions[0].conflicts[0].expectations.map(side => side.example))
     == [`billing "pays"`, `audit "scans"`]
 }
+
+fn route(request: Str) -> Text? { Text(json.parse(request).at("to").text()) }
+
+fn verify_at(all: [Contract], callers: [Text], endpoints: [Text] = ["orders", "users"]) -> Report {
+  contracts.verify_callers_with_endpoints(all, callers, endpoints, route, set_up, respond)
+}
+
+test "callers can be chosen in a run with endpoints" {
+  expect "{verify_at(three_contracts(), ["billing"])}" == """
+    Passed: 2 of 2 examples verified, 1 skipped.
+
+    Fields that nobody relies on at "orders":
+      fax, in the reply to billing "pays"
+    """
+}
+
+test "an unknown caller fails the run before the router or the provider is asked" {
+  expect contracts.verify_callers_with_endpoints(
+    three_contracts(),
+    ["billing", "Mobile", "audit"],
+    ["orders"],
+    _ => panic("the router was asked"),
+    condition => if condition == "" { some(0) } else { panic("a condition was set up") },
+    respond,
+  ) fails UnknownCaller { caller: "Mobile" }
+}
+
+test "a skipped example counts at its own endpoint, and at no other" {
+  here = verify_at(with_audit("orders", `{"fax": null}`), ["billing"])
+  expect here.unused_at["orders"].is_empty()
+  expect names(here.who_would_break_at("orders", "fax", :removed)) == [`audit "scans"`]
+
+  elsewhere = verify_at(with_audit("users", `{"fax": null}`), ["billing"])
+  expect elsewhere.unused_at["orders"].keys() == ["fax"]
+  expect names(elsewhere.who_calls("orders")) == [`billing "pays"`, `mobile "shows"`]
+  expect names(elsewhere.who_relies_on_at("users", "fax")) == [`audit "scans"`]
+}
+
+test "an endpoint that only skipped examples call isn't unused" {
+  expect "{verify_at(three_contracts(), [], ["orders", "users", "health"])}" == """
+    Failed: 0 of 0 examples verified, 3 skipped.
+
+    Endpoints that nobody calls:
+      "health"
+    """
+}
+
+test "a skipped example that's unplaced counts everywhere, and the text says why" {
+  report = verify_at(with_audit("old", `{"fax": null}`), ["billing"], ["orders", "users", "health"])
+  expect names(report.who_calls("health")) == [`audit "scans"`]
+  expect "{report}" == """
+    Passed: 2 of 2 examples verified, 2 skipped.
+
+    Examples with no endpoint:
+      audit "scans": the router named "old", which isn't listed
+    """
+}
