@@ -1,6 +1,6 @@
 // Runs far more than a real service would have, so that work that grows too fast would show.
 
-import contracts { Contract, Report, UnknownEndpoint, UnknownField }
+import contracts { Contract, Report, UnknownCaller, UnknownEndpoint, UnknownField }
 import json
 
 fn joined(count: Size, item: fn(Int) -> Text) -> Text {
@@ -84,9 +84,35 @@ fn many_endpoints() -> Bool {
     and report.who_would_break_at("e999", "f9", :removed).size == 1_000
 }
 
+// Every other one of 50,000 callers is chosen, and is named twice.
+fn many_callers() -> Bool {
+  all = List.filled_by(50_000, i => contract(i, example(0, "{i}", "\{\"f{i % 2}\": {i % 2}}")))
+  names = List.filled_by(50_000, i => "{i - i % 2}")
+  reply = numbered_fields(3)
+  plain = contracts.verify_callers(all, names, _ => some(0), (edit _, _) => reply)
+  routed = contracts.verify_callers_with_endpoints(
+    all,
+    names,
+    List.filled_by(1_000, i => "e{i}"),
+    request => "e{(try request.to_int()) % 1_000}",
+    _ => some(0),
+    (edit _, _) => reply,
+  )
+
+  "{plain}".starts_with("Passed: 25,000 of 25,000 examples verified, 25,000 skipped.")
+    and plain.unused.keys() == ["f2"]
+    and plain.who_would_break("f1", :removed).size == 25_000
+    and "{routed}".count("in the reply to") == 1_000
+    and routed.unused_endpoints.is_empty()
+    and routed.who_calls("e999").size == 50
+}
+
 data WrongAnswer { name: Text }
 
-fn check(name: Str, run: fn() -> Bool fails json.Error | UnknownEndpoint | UnknownField) {
+fn check(
+  name: Str,
+  run: fn() -> Bool fails json.Error | UnknownCaller | UnknownEndpoint | UnknownField,
+) {
   start = Clock.monotonic()
   if not run() { fail WrongAnswer { name } }
   Console.print("{name}: {Clock.monotonic() - start}")
@@ -97,4 +123,5 @@ fn main() {
   check("a wide object", wide_object)
   check("a long list", long_list)
   check("many endpoints", many_endpoints)
+  check("many callers", many_callers)
 }

@@ -1,7 +1,7 @@
 // Compares the package, from the text of its contracts to its report, with a plain reading of the
 // spec. The replies come from a world that's small enough to try in full.
 
-import contracts { Change, Contract, ExampleId, Report, UnknownEndpoint, UnknownField }
+import contracts { Change, Contract, ExampleId, Outcome, Report, UnknownEndpoint, UnknownField }
 import json
 import ./helpers { contract, verify_reply }
 
@@ -390,17 +390,19 @@ fn Call.counts_at(self, endpoint: Str, listed: [Text]) -> Bool {
 }
 
 // The router goes by how often it's been asked, so even the same request may get another answer.
+fn next_route(calls: [Call], edit asked: Int) -> Text? {
+  route = calls[asked].route
+  asked += 1
+  if route is :failure { fail Outage {} }
+  route.endpoint.map(name => Text(name))
+}
+
 fn verify_routed(all: [Contract], listed: [Text], calls: [Call], replies: [List<Doc>]) -> Report {
   var asked = 0
   contracts.verify_endpoints(
     all,
     listed,
-    _ => {
-      route = calls[asked].route
-      asked += 1
-      if route is :failure { fail Outage {} }
-      route.endpoint.map(name => Text(name))
-    },
+    _ => next_route(calls, edit asked),
     row_for,
     (edit row, request) => reply_in(replies[row], request),
   )
@@ -474,6 +476,108 @@ test "each endpoint's maps and answers agree with the model, and nothing else ch
         expect report.who_relies_on_at(endpoint, path) fails UnknownField { .. }
         expect report.who_would_break_at(endpoint, path, change) fails UnknownField { .. }
       }
+    }
+  }
+}
+
+// The fields of these examples' replies that aren't mentioned, each with the first that had it.
+fn unused_in(
+  positions: [Int],
+  calls: [Call],
+  replies: [List<Doc>],
+  mentioned: [Text],
+) -> Map<Text, ExampleId> {
+  var unused = Map<Text, ExampleId>()
+  for i in positions {
+    exchange = calls[i].exchange
+    for field in replies.get(Int(exchange.given))?.get(exchange.request.meaning)?.fields("")
+        else [] {
+      if mentioned.has(field) { continue }
+      _ = unused.get_or_insert(field.trim_prefix("."), ExampleId { caller: "{i}", name: "it" })
+    }
+  }
+
+  unused
+}
+
+type Position = Int where 0 <= it <= 4
+
+test "a run of some callers has their outcomes and replies, and everyone's expectations" (
+  levels: [Level; 2],
+  calls: [Call; 5],
+  most_chosen: [Position; 5],
+  count: CallCount,
+  endpoints: [Endpoint; 5],
+  numbers: [u16; 4],
+) {
+  docs = world(levels)
+  wants = calls.map(call => call.exchange.caller.want(levels))
+  replies = [0, 2].map(row => [row, row + 1].map(i => pick(docs, wants[i], true, numbers[i])))
+  listed = endpoints.map(endpoint => Text(endpoint.name))
+  all = contracts_of(calls.map(call => call.exchange), levels)
+  names = most_chosen[..count].map(i => "{i}")
+  positions = List.filled_by(calls.size, i => i)
+  run = positions.filter(i => names.has("{i}"))
+
+  var asked = 0, conditions = List<Text>(), requests = List<Text>()
+  report = contracts.verify_callers_with_endpoints(
+    all,
+    names,
+    listed,
+    _ => next_route(calls, edit asked),
+    given => {
+      conditions.push(given)
+      row_for(given)
+    },
+    (edit row, request) => {
+      requests.push(request)
+      reply_in(replies[row], request)
+    },
+  )
+
+  exchanges = run.map(i => calls[i].exchange)
+  expect conditions == exchanges.map(each => Text(each.given.name))
+  expect requests
+    == exchanges.filter(each => each.given is :paid | :unpaid).map(each => Text(each.request.json))
+
+  full = verify_routed(all, listed, calls, replies)
+  plain = contracts.verify_callers(
+    all,
+    names,
+    row_for,
+    (edit row, request) => reply_in(replies[row], request),
+  )
+  expect report.outcomes == run.map(i => full.outcomes[i])
+  expect plain.outcomes == run.map(i => Outcome { ..full.outcomes[i], placement: :not_asked })
+
+  mentioned = wants.flat_map(want => want.fields(""))
+  verified = run.count(i => full.outcomes[i].verdict is :verified)
+  for each in [report, plain] {
+    expect each.skipped == calls.size - run.size
+    expect "{each}".lines()[0].ends_with(
+      if run.size == calls.size { " verified." } else { " verified, {each.skipped} skipped." }
+    )
+    expect each.contradictions == full.contradictions
+    expect each.passed()
+      == (verified > 0 and verified == run.size and full.contradictions.is_empty())
+    expect each.unused == unused_in(run, calls, replies, mentioned)
+    for path in mentioned.map(field => Text(field.trim_prefix("."))) {
+      expect each.who_relies_on(path) == full.who_relies_on(path)
+      expect each.who_would_break(path, :removed) == full.who_would_break(path, :removed)
+    }
+  }
+
+  expect report.unused_endpoints == full.unused_endpoints
+  for endpoint in listed {
+    counting = positions.filter(i => calls[i].counts_at(endpoint, listed))
+    mentioned_here = counting.flat_map(i => wants[i].fields(""))
+    expect report.who_calls(endpoint).map(position_of) == counting
+    expect report.unused_at[endpoint]
+      == unused_in(run.filter(i => calls[i].is_at(endpoint)), calls, replies, mentioned_here)
+    for path in mentioned_here.map(field => Text(field.trim_prefix("."))) {
+      expect report.who_relies_on_at(endpoint, path) == full.who_relies_on_at(endpoint, path)
+      expect report.who_would_break_at(endpoint, path, :removed)
+        == full.who_would_break_at(endpoint, path, :removed)
     }
   }
 }
