@@ -84,8 +84,9 @@ can't go unchecked.
 
 | | |
 |-|-|
-| `passed()` | Whether there were examples, all were verified, and none contradicts another |
-| `outcomes` | Each example's verdict: `verified`, `broken` with its mismatches, `unknown_condition`, `set_up_failed`, `provider_failed` or `not_json`. It also has the example's `placement`, as below |
+| `passed()` | Whether some examples were run, all of those were verified, and no example contradicts another |
+| `outcomes` | The verdict on each example that was run: `verified`, `broken` with its mismatches, `unknown_condition`, `set_up_failed`, `provider_failed` or `not_json`. It also has the example's `placement`, as below |
+| `skipped` | How many examples weren't run, because you [chose other callers](#choosing-callers) |
 | `failures_by_caller()` | The outcomes that aren't `verified`, by caller |
 | `contradictions` | Each request and condition whose examples no reply could satisfy. Its `conflicts` are the places where they disagree |
 | `unused` | A map from each field that a reply had and no contract mentions, to the first example whose reply had it |
@@ -149,6 +150,36 @@ Asking about an endpoint that isn't listed fails with `UnknownEndpoint`. A field
 `UnknownField` at an endpoint if no example counting there mentions it, and no reply to one placed
 there had it. `unused` and the questions without an endpoint still cover the whole service.
 
+## Choosing callers
+
+While you mend one caller's failure, you can name that caller and run its examples alone:
+
+```stet
+report = contracts.verify_callers(all, ["billing"], set_up, respond)
+```
+
+With endpoints, write:
+
+```stet
+report = contracts.verify_callers_with_endpoints(all, ["billing"], ["orders"], route, set_up, respond)
+```
+
+Those callers' examples are run from all of their contracts, in the contracts' order. The others are
+*skipped*: no condition is set up for them, their requests aren't answered, and they have no
+outcomes. `report.skipped` is their number, and if there are any, the text's first line ends with it:
+
+    Passed: 2 of 2 examples verified, 1,200 skipped.
+
+Names are compared exactly, and repeating one changes nothing. If one is no contract's caller, the
+call fails before anything is run, with an `UnknownCaller` whose `caller` is the first such name. An
+empty list skips every example. Skipping doesn't fail a run, but one with no outcomes doesn't pass.
+
+Pass in everyone's contracts, since what a skipped example expects still counts:
+- A field that it mentions isn't unused, and the questions still name it. The unused fields come
+  from just the replies that this run got, so a full run may find more.
+- A contradiction is still reported and still fails the run, even one between two skipped callers.
+- The router is still asked about it, so it counts at the same endpoints as in a full run.
+
 ## What's proved, and what's tested
 
 The proofs start from contracts and replies that have been read. Those about `verify` hold for
@@ -179,4 +210,5 @@ Reading contracts, requests and replies is only tested, and so is a report's wor
 - tests/requests.tests checks what the provider is sent, and which requests count as the same.
 
 test/large.stet runs 20,000 examples, an object of 200,000 fields, a list of 200,000 items that two
-callers disagree about, and 21,000 examples over 1,000 endpoints. Each takes about a second or less.
+callers disagree about, 21,000 examples over 1,000 endpoints, and a choice of half of 50,000
+callers. Each takes about a second or less.
