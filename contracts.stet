@@ -116,14 +116,20 @@ fn replay_all<State: Owned, E: Shown>(
   examples = contract.all_examples(contracts)
   var placements = List<Placement>(), outcomes = List<Outcome>(), sightings = usage.Sightings.new()
   var sightings_at = Map.of(endpoints, name => (copy name, usage.Sightings.new()))
-  for example in examples {
+  for at, example in examples {
+    invariant placements.size == at and outcomes.size <= at
+    invariant replay.replay.calls.size == outcomes.size
+    invariant outcomes.size == examples[..at].filter(each => is_chosen(each.id.caller)).size
+    invariant if outcomes.size == at {
+      every i, outcome in outcomes { outcome.placement == placements[i] }
+    }
+
     // The fields that have been seen are just those of the replies so far.
     invariant every path: List<Step> {
       sightings.has(path) == any value.parse returned reply { usage.has_field(reply, path) }
     }
 
     // And at each endpoint, they're just those of the replies to the examples placed there.
-    invariant replay.replay.calls.size == outcomes.size
     invariant every endpoint, seen in sightings_at {
       every path: List<Step> {
         seen.has(path) == report.had_field_at(

@@ -1,6 +1,7 @@
 // Laws about the package, which are only here to be proved.
 
-import ./contracts { Contract, Report }
+import ./contracts { Contract, Report, UnknownCaller }
+import ./src/callers { is_caller }
 import ./src/contract { all_examples }
 import ./src/contradictions { are_complete, are_real }
 import ./src/matching { mismatches }
@@ -106,7 +107,7 @@ pub fn verify_any_provider(all: [Contract], endpoints: List<Text>?) -> Report {
 
   // No example is left out of the report, or of the questions that it answers.
   claim identical(examples_of(result), examples)
-  claim result.outcomes.size == examples.size
+  claim result.outcomes.size == examples.size and result.skipped == 0
   claim every i, example in examples { result.outcomes[i].example == example.id }
   claim every i, outcome in result.outcomes { outcome.placement == placements_of(result)[i] }
 
@@ -249,6 +250,71 @@ pub fn verify_any_provider(all: [Contract], endpoints: List<Text>?) -> Report {
 
   contracts.verify_endpoints(
     all,
+    listed,
+    request => Provider.route(request),
+    condition => Provider.set_up(condition),
+    (edit state, request) => Provider.respond(state, request),
+  )
+}
+
+// Choosing callers changes which examples are run, and not what anyone is known to expect.
+pub fn verify_any_callers(all: [Contract], names: [Text], endpoints: List<Text>?) -> Report {
+  spec examples = all_examples(all)
+  spec chosen = examples.filter(example => names.has(example.id.caller))
+
+  // Only the chosen callers have outcomes, and every other example is counted as skipped.
+  claim every outcome in result.outcomes { names.has(outcome.example.caller) }
+  claim result.outcomes.size == chosen.size
+  claim result.skipped == examples.size - chosen.size
+
+  // The provider is only set up or asked as part of replaying a chosen example.
+  claim before replay.replay(example, _, _) { names.has(example.id.caller) }
+  claim before Provider.set_up(condition) {
+    any example in examples { names.has(example.id.caller) and example.given == condition }
+  }
+
+  claim before Provider.respond(_, request) {
+    any example in examples { names.has(example.id.caller) and example.request == request }
+  }
+
+  // Skipped examples still count for the questions, for contradictions and for unused fields.
+  claim identical(examples_of(result), examples)
+  claim are_real(result.contradictions, examples)
+  claim are_complete(result.contradictions, examples)
+  claim every field, _ in result.unused { is_unmentioned(field, examples) }
+  claim every path: List<Step> {
+    if (any value.parse returned reply { has_field(reply, path) })
+        and not is_mentioned(path, examples) {
+      result.unused.has(path_text(path))
+    }
+  }
+
+  run_callers(all, names, endpoints) catch _ { panic("the next law covers a run that's refused") }
+}
+
+// A run is refused exactly when a name is no contract's caller, and then nothing has been asked.
+pub fn refuse_unknown_callers(all: [Contract], names: [Text], endpoints: List<Text>?) -> Report
+    fails UnknownCaller {
+  claim fails == any name in names { not is_caller(name, all) }
+  claim if fails {
+    Provider.route never called and Provider.set_up never called and Provider.respond never called
+  }
+
+  run_callers(all, names, endpoints)
+}
+
+fn run_callers(all: [Contract], names: [Text], endpoints: List<Text>?) -> Report
+    fails UnknownCaller {
+  listed = endpoints else return contracts.verify_callers(
+    all,
+    names,
+    condition => Provider.set_up(condition),
+    (edit state, request) => Provider.respond(state, request),
+  )
+
+  contracts.verify_callers_with_endpoints(
+    all,
+    names,
     listed,
     request => Provider.route(request),
     condition => Provider.set_up(condition),
