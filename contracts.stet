@@ -117,8 +117,11 @@ fn replay_all<State: Owned, E: Shown>(
   var placements = List<Placement>(), outcomes = List<Outcome>(), sightings = usage.Sightings.new()
   var sightings_at = Map.of(endpoints, name => (copy name, usage.Sightings.new()))
   for at, example in examples {
+    // Each example so far has a placement, and just the chosen ones have outcomes.
     invariant placements.size == at and outcomes.size <= at
     invariant replay.replay.calls.size == outcomes.size
+    invariant outcomes.map(outcome => outcome.example)
+      == examples[..at].filter(each => is_chosen(each.id.caller)).map(each => each.id)
     invariant outcomes.size == examples[..at].filter(each => is_chosen(each.id.caller)).size
     invariant if outcomes.size == at {
       every i, outcome in outcomes { outcome.placement == placements[i] }

@@ -264,6 +264,7 @@ pub fn verify_any_callers(all: [Contract], names: [Text], endpoints: List<Text>?
 
   // Only the chosen callers have outcomes, and every other example is counted as skipped.
   claim every outcome in result.outcomes { names.has(outcome.example.caller) }
+  claim result.outcomes.map(outcome => outcome.example) == chosen.map(example => example.id)
   claim result.outcomes.size == chosen.size
   claim result.skipped == examples.size - chosen.size
 
@@ -275,6 +276,32 @@ pub fn verify_any_callers(all: [Contract], names: [Text], endpoints: List<Text>?
 
   claim before Provider.respond(_, request) {
     any example in examples { names.has(example.id.caller) and example.request == request }
+  }
+
+  // A condition is set up once for each outcome, and a request is sent once for each state.
+  claim Provider.set_up.calls.size == result.outcomes.size
+  claim Provider.respond.calls.size == count_set_up(Provider.set_up.calls)
+
+  // An example is verified only if its condition was set up, and a reply to its request had all
+  // that it needs.
+  claim every i, call in Provider.set_up.calls {
+    if result.outcomes[i].verdict is :verified { call.result is some(some(_)) }
+  }
+
+  claim every outcome in result.outcomes {
+    if outcome.verdict is :verified {
+      any example in examples {
+        example.id == outcome.example
+          and (any Provider.set_up(condition) returned state {
+            condition == example.given and state is not none
+          })
+          and any Provider.respond(_, request) returned text {
+            request == example.request
+              and value.parse(text) returns reply
+              and satisfies(reply, example.reply)
+          }
+      }
+    }
   }
 
   // Skipped examples still count for the questions, for contradictions and for unused fields.
