@@ -183,33 +183,56 @@ Pass in everyone's contracts, since what a skipped example expects still counts:
 
 ## What's proved, and what's tested
 
-The proofs start from contracts and replies that have been read. Those about `verify` hold for
-`verify_endpoints` too. They're for a provider and a router that may answer or fail in any way, with
-an Int as the provider's state. They all cover calls that return, and don't rule out a panic. For a
-run that chooses callers, the rules on a report's questions and on passing hold as they are, and the
-last four rows say what's proved of the run itself.
+The rules below are proved for a provider and a router that may answer or fail in any way, with an
+Int as the provider's state. They don't rule out a panic. These jobs are only tested, in every run:
+- Reading contracts, requests and replies. That includes which replies can be read, which values
+  and requests count as the same, and whether a value is null or of a given kind.
+- The report's text, including its count of skipped examples, and the words of every error.
+- The order of outcomes, failures, fields and answers, and which example an unused field names.
 
-| Proved | Where the proof stops |
+**Verdicts**
+
+| Proved | Only tested |
 |-|-|
-| A reply has no mismatches exactly when it has what the example needs. | "What it needs" is `satisfies` in src/shape.stet. That shares its tests for a kind and for null with the code, and those are only tested. |
-| Fields that an example doesn't name, at any depth, never make it fail. A required field that's missing, at any depth, always does. | That reading a reply keeps its fields and their names is only tested. |
-| Every example has an outcome in a full run. One whose starting condition isn't set up is never sent or verified. Every other is sent once, with the state that its own condition gave, and is verified exactly when the reply to that call can be read and has what it needs. | Which replies can be read, and which verdict a failure gets, are only tested. |
-| A caller's failures are just its own examples that weren't verified. A report with any failure or contradiction doesn't pass. | Their order is only tested. |
-| A field is listed as unused exactly when some reply had it, and no contract mentions it or anything beneath it. Different paths never look alike. | A reply is only read to 100 levels. That each field has the first example that had it is only tested. |
-| The report has a contradiction for a request and a condition only if no reply could satisfy all their examples, and it names no other examples. | Which requests mean the same is only tested. |
-| If no reply could satisfy them all, the report has a contradiction for them. | It supposes that each part of each example could be met by itself. That's only tested of contracts, and isn't so of a `$min` above 2^48. That every place is listed, with its path and everyone who expects something there, is only tested. |
-| `who_would_break` names every example for which the change could spoil a reply, and only examples that mention the field. | That it leaves out one that mentions the field but wouldn't break is only tested. |
-| `who_relies_on` names just the examples that mention the field. Both questions get an answer for every field that a contract mentions, if any new value can be read. | That an unused field gets "nobody", and a misspelled one `UnknownField`, is only tested. |
-| In a full run, the router is asked once for each example, with its request. An example is placed exactly when the router names a listed endpoint, and otherwise its outcome says which of the three things happened. | The words of a router's failure are only tested. |
-| Whatever the router says, the rules above decide which examples are verified, which requests have contradictions, and whether the run passes. | That the two kinds of run give the very same verdicts and conflicts is only tested. A router that changes what your provider reads could change its replies. |
-| A field is in an endpoint's map exactly when a reply to an example placed there had it, and no example counting there mentions it or anything beneath it. An endpoint is unused exactly when it's listed and no example counts there. | Their order, and that each field has the first example that had it, are only tested. |
-| `who_calls` names just the examples that count at the endpoint. The rules above for the other two questions hold at an endpoint, over those examples. All three fail with `UnknownEndpoint` exactly when it isn't listed. | The answers' order, that two examples with one name are both given, and which unmentioned fields are unknown there, are only tested. |
-| Choosing callers fails exactly when a name is no contract's caller. The error gives the first such name, and neither the router nor the provider has been asked. | The error's words are only tested. |
-| Just the chosen callers' examples have outcomes, in order, and `skipped` counts all the others. The provider is only given a chosen example's condition or request, and at most one of each for each outcome. | That the text gives the number skipped is only tested. |
-| A chosen example is verified only if its condition was set up, and a reply to its request had what it needs. | That it gets the very outcome that it would in a full run is only tested. A provider that keeps state between examples could answer differently. |
-| Skipped examples still count: contradictions are as above, the questions cover every example, and no field that one mentions is in `unused`. | That a skipped example is placed as in a full run, that each unused field came from a reply, and which fields are in each endpoint's map, are only tested. |
+| A reply has no mismatches exactly when it has what the example needs (`satisfies` in src/shape.stet). | Which mismatches a broken example lists. |
+| A field that an example doesn't name never makes it fail, and a missing field that it requires always does, at any depth. | |
+| In a full run, every example has an outcome. One whose condition isn't set up is never sent or verified. | Which verdict a failure gets. |
+| In a full run, every other example is sent once, with the state that its own condition gave. It's verified exactly when that reply can be read and has what it needs. | |
+| A caller's failures are just its own examples that were run and not verified. A report with a failure or a contradiction doesn't pass. | |
 
-Reading contracts, requests and replies is only tested, and so is a report's wording:
+**Contradictions, unused fields and questions**
+
+| Proved | Only tested |
+|-|-|
+| A contradiction is reported only if no reply could satisfy all the examples for that request and condition. It names no other examples. | That it lists every place in dispute, and everyone who expects something there. |
+| If no reply could satisfy them all, a contradiction is reported, so long as each part of each example could be met by itself. | That each part of a contract can be met by itself. A `$min` above 2^48 can't. |
+| In a full run, a field is in `unused` exactly when a reply had it in its first 100 levels, and no contract mentions it or anything beneath it. Different paths are never written alike. | |
+| `who_relies_on` names just the examples that mention the field. | That two examples with the same caller and name are both given, by this or any other question. |
+| `who_would_break` names every example that the change could break, and none that doesn't mention the field. | That it leaves out one that mentions the field but wouldn't break. |
+| Both questions are answered for every field that a contract mentions, unless the new value can't be read. | That an unused field gets "nobody" and a misspelled one `UnknownField`, at an endpoint too. |
+
+**Endpoints, in a full run**
+
+| Proved | Only tested |
+|-|-|
+| The rules above hold whatever the router says. | That verdicts and conflicts are the very same as without endpoints. They may differ if your router changes what your provider reads. |
+| The router is asked once about each example's request. The example is placed exactly when the router names a listed endpoint, and otherwise its outcome says why not. | |
+| A field is unused at an endpoint exactly when a reply to an example placed there had it, and no example counting there mentions it or anything beneath it. | |
+| An endpoint is unused exactly when it's listed and no example counts there. | |
+| `who_calls` names just the examples that count at the endpoint, and the other two questions keep their rules over those examples. All three fail with `UnknownEndpoint` exactly when it isn't listed. | |
+
+**Choosing callers**
+
+| Proved | Only tested |
+|-|-|
+| The call fails exactly when a name is no contract's caller, and then neither the router nor the provider has been asked anything. | That the error gives the first such name, which is proved only of the helper that checks the names. |
+| Just the chosen callers' examples have outcomes, and `skipped` counts all the others. | |
+| The provider is only given chosen examples' conditions and requests, and no more of either than there are outcomes. | |
+| A chosen example is verified only if its condition was set up, and some reply to the same request had what it needs. | That it's judged as in a full run: by the reply under its own condition, and verified whenever that reply is good. A provider that keeps state between examples may reply differently. |
+| Skipped examples still count. The rules above for contradictions, `who_relies_on` and `who_would_break` cover them, and no field that one mentions is in `unused`. | That each field in `unused` came from a reply. |
+| No field or endpoint is called unused where an example that counts there relies on it. The questions at an endpoint keep their rules over the examples that count there. | That the report has the endpoints that you listed, and that each example, chosen or skipped, counts where the router says. Also which fields are listed as unused at each endpoint. |
+
+The main tests are these:
 - tests/model.tests compares the whole package with a plain model, on replies two levels deep. It
   has several callers, requests, conditions and endpoints, and fields that become values, lists or
   objects. It also compares runs that choose callers with full ones.
