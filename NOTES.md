@@ -1,14 +1,7 @@
 # Notes
 
 ## Open questions
-- **Should a contradiction fail a run that skipped some or all of its examples?** The report is "for
-  the run that was made", but rule 5 says that expectations are called contradictory exactly when no
-  reply could meet them all. So contradictions go by every contract, and one between two skipped
-  callers still fails the run, as it would a full one. The alternative is to leave out those that no
-  chosen caller has a part in, which would need an exception to rule 5.
-- **Should the router be asked about a skipped example?** Skipping only rules out its condition and
-  its reply, so it's asked, and the example counts where it would in a full run. The alternative is
-  to count it at every endpoint, which would hide unused fields and endpoints.
+None.
 
 ## Rules that must always hold
 1. An extra field in a reply never breaks a caller, however deep it is and whatever it holds.
