@@ -84,7 +84,7 @@ fn Want.fields(self, at: Str) -> List<Text> {
     :list(wants) => wants.flat_map(want => want.fields("{at}[]"))
     :each(inner, _) => inner.fields("{at}[]")
     :object(fields) =>
-      fields.flat_map(field => field.want.fields("{at}.{field.name}") + ["{at}.{field.name}"])
+      fields.flat_map(field => ["{at}.{field.name}"] + field.want.fields("{at}.{field.name}"))
   }
 }
 
@@ -166,7 +166,8 @@ fn contracts_for(wants: [Want]) -> List<Contract> {
   List.filled_by(wants.size, i => contract("{i}", wants[i].json()))
 }
 
-fn position_of(example: ExampleId) -> Int { example.caller.to_int() else panic("it's a position") }
+fn number_in(text: Str) -> Int { text.to_int() else panic("it's a position") }
+fn position_of(example: ExampleId) -> Int { number_in(example.caller) }
 
 fn containers(levels: [Level]) -> List<Doc> { world(levels).filter(doc => doc is not :atom(_)) }
 
@@ -580,4 +581,102 @@ test "a run of some callers has their outcomes and replies, and everyone's expec
         == full.who_would_break_at(endpoint, path, :removed)
     }
   }
+}
+
+// How many more fields a reply may have than the barest one. Full ones would leave none unseen.
+type Slack = Int where 0 <= it <= 2
+
+// An example with a reply of its own. It's mostly run and verified.
+data Trial { caller: Caller, route: Route, fate: Fate, slack: Slack, number: u16 }
+type Fate = suited | suited_again | any_reply | no_reply | skipped
+
+fn Trial.reply(self, levels: [Level; 2]) -> Doc {
+  want = @caller.want(levels)
+  docs = world(levels).filter(doc => @fate is :any_reply or accepts(want, doc))
+  fewest = docs.map(doc => doc.fields("").size).min() else panic("every want can be met")
+  pick(docs.filter(doc => doc.fields("").size <= fewest + @slack), any_value, false, @number)
+}
+
+// The section on what the examples at `verified` mention, and those at `replied` didn't get.
+fn unseen_section(
+  heading: Str,
+  verified: [Int],
+  replied: [Int],
+  wants: [Want],
+  replies: [Doc],
+) -> Text {
+  var known = replied.flat_map(i => replies[i].fields("")), lines = ""
+  for i in verified {
+    for field in wants[i].fields("") {
+      if not known.has(field) {
+        lines += "\n  {field.trim_prefix(".")}, mentioned by {i} \"it\""
+      }
+
+      known.push(field)
+    }
+  }
+
+  if lines.is_empty() { "" } else { "\n\n{heading}{lines}" }
+}
+
+fn from_first_unseen(report: Report) -> Text {
+  text = "{report}"
+  text[text.find_bytes("\n\nFields that no reply had") else text.size..]
+}
+
+test "the text ends with just the fields that verified examples mention and no reply had" (
+  levels: [Level; 2],
+  trials: [Trial; 4],
+  endpoints: [Endpoint; 3],
+) {
+  wants = trials.map(trial => trial.caller.want(levels))
+  replies = trials.map(trial => trial.reply(levels))
+  positions = List.filled_by(trials.size, i => i)
+  all = positions.map(
+    i => contract(
+      "{i}",
+      wants[i].json(),
+      if trials[i].fate is :no_reply { "down" } else { "paid" },
+      "{i}",
+    )
+  )
+
+  names = positions.filter(i => trials[i].fate is not :skipped).map(i => "{i}")
+  replied = positions.filter(i => trials[i].fate is not :skipped | :no_reply)
+  verified = replied.filter(i => accepts(wants[i], replies[i]))
+  plain = contracts.verify_callers(
+    all,
+    names,
+    row_for,
+    (edit _, request) => replies[number_in(request)].json(),
+  )
+
+  expect from_first_unseen(plain)
+    == unseen_section("Fields that no reply had:", verified, replied, wants, replies)
+
+  var listed = List<Text>()
+  for endpoint in endpoints { listed.push_unique(endpoint.name) }
+  routed = contracts.verify_callers_with_endpoints(
+    all,
+    names,
+    listed,
+    request => trials[number_in(request)].route.endpoint.map(name => Text(name)),
+    row_for,
+    (edit _, request) => replies[number_in(request)].json(),
+  )
+
+  sections = listed.map(
+    endpoint => unseen_section(
+      "Fields that no reply had at \"{endpoint}\":",
+      verified.filter(i => trials[i].route.endpoint == endpoint),
+      replied.filter(i => trials[i].route.endpoint == endpoint),
+      wants,
+      replies,
+    )
+  )
+
+  unplaced = verified.filter(i => not listed.any(endpoint => trials[i].route.endpoint == endpoint))
+  expect from_first_unseen(routed)
+    == sections.join("")
+      + unseen_section("Fields that no reply had:", unplaced, replied, wants, replies)
 }
