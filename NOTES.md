@@ -20,6 +20,7 @@ None.
     verified.
 11. An example that's run is judged just as it would be in a full run.
 12. A run that skipped anything says so.
+13. A field that a verified example mentions and no reply had never goes unreported.
 
 ## Other rules
 - A contract's file may nest 100 levels deep. A reply may nest to any depth, but its fields below
@@ -67,6 +68,8 @@ None.
 - With endpoints, a placed example's heading among the failures ends with its endpoint. The section
   on unused fields gives way to one for each endpoint, then the endpoints that nobody calls, and
   then the unplaced examples with their reasons. An empty section is left out.
+- Any reply in JSON has its fields, even one that broke its example, and a field that's null counts
+  as had. All the items of a list share their fields here too, so one item's having it is enough.
 - A skipped example that's unplaced is listed in the text with the other unplaced ones, since it
   counts at every endpoint too.
 - A field that only a skipped example's reply would have had, and that no contract mentions, is an

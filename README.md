@@ -90,8 +90,16 @@ can't go unchecked.
 | `failures_by_caller()` | The outcomes that aren't `verified`, by caller |
 | `contradictions` | Each request and condition whose examples no reply could satisfy. Its `conflicts` are the places where they disagree |
 | `unused` | A map from each field that a reply had and no contract mentions, to the first example whose reply had it |
+| `unseen` | A map from each field that a verified example mentions and no reply had, to the first such example, in the order written |
 | `who_relies_on(field)` | The examples that mention the field or anything beneath it |
 | `who_would_break(field, change)` | The examples that wouldn't accept its being `:removed`, or a new value, as in `:becomes("null")` |
+
+An `unseen` field is optional, or is beneath an empty list or a null, so it doesn't fail the run. But
+nothing tested it, and it may have been renamed or misspelled. The text ends with them:
+
+    Fields that no reply had:
+      note, mentioned by billing "pays"
+      lines[].skew, mentioned by billing "pays"
 
 A field is named by its path, such as `customer.name`, `lines[].sku` or `headers["x.y"]`. A name is
 quoted, as in `["$ref"]`, unless it's made of ASCII letters, digits, `_` and `-`. A list's items
@@ -143,12 +151,15 @@ route"`.
 | An outcome's `placement` | `at(endpoint)`, or why it's unplaced: `no_route`, `router_failed(reason)` or `unlisted(name)`. Without endpoints it's `not_asked` |
 | `unused_at` | A map like `unused` for each endpoint, in the list's order. It has the fields that replies to the examples placed there had, and that no example counting there mentions |
 | `unused_endpoints` | The endpoints at which no example counts, in the list's order |
+| `unseen_at` | A map like `unseen` for each endpoint, in the list's order, going by just the examples placed there and their replies. Each has its own section in the text |
+| `unseen_unplaced` | A map like `unseen` for just what unplaced examples mention, going by every reply. It's the text's last section |
 | `who_calls(endpoint)` | The examples that count there |
 | `who_relies_on_at(endpoint, field)`, `who_would_break_at(endpoint, field, change)` | The answers above, over just the examples that count there |
 
 Asking about an endpoint that isn't listed fails with `UnknownEndpoint`. A field is an
 `UnknownField` at an endpoint if no example counting there mentions it, and no reply to one placed
-there had it. `unused` and the questions without an endpoint still cover the whole service.
+there had it. `unused`, `unseen` and the questions without an endpoint still cover the whole
+service.
 
 ## Choosing callers
 

@@ -114,11 +114,12 @@ fn replay_all<State: Owned, E: Shown>(
   respond: fn(edit State, Str) -> Text fails E,
 ) -> Report {
   examples = contract.all_examples(contracts)
-  var placements = List<Placement>(), outcomes = List<Outcome>(), sightings = usage.Sightings.new()
+  var placements = List<Placement>(), are_verified = List<Bool>(), outcomes = List<Outcome>()
+  var sightings = usage.Sightings.new()
   var sightings_at = Map.of(endpoints, name => (copy name, usage.Sightings.new()))
   for at, example in examples {
     // Each example so far has a placement, and just the chosen ones have outcomes.
-    invariant placements.size == at and outcomes.size <= at
+    invariant placements.size == at and are_verified.size == at and outcomes.size <= at
     invariant replay.replay.calls.size == outcomes.size
     invariant outcomes.map(outcome => outcome.example)
       == examples[..at].filter(each => is_chosen(each.id.caller)).map(each => each.id)
@@ -146,9 +147,13 @@ fn replay_all<State: Owned, E: Shown>(
 
     placement = placement_of(example.request)
     placements.push(placement)
-    if not is_chosen(example.id.caller) { continue }
+    if not is_chosen(example.id.caller) {
+      are_verified.push(false)
+      continue
+    }
 
     run = replay.replay(example, set_up, respond)
+    are_verified.push(run.verdict is :verified)
     if run.reply is some(reply) {
       sightings.add(reply, example.id)
       if placement is :at(endpoint) { sightings_at[endpoint].add(reply, example.id) }
@@ -157,5 +162,5 @@ fn replay_all<State: Owned, E: Shown>(
     outcomes.push(Outcome { example: example.id, verdict: run.verdict, placement })
   }
 
-  report.new(examples, placements, outcomes, sightings, sightings_at)
+  report.new(examples, placements, are_verified, outcomes, sightings, sightings_at)
 }

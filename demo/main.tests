@@ -32,6 +32,9 @@ test "the demo blames only the mobile team's contract" {
     Endpoints that nobody calls:
       "health"
 
+    Fields that no reply had at "orders":
+      customer.phone, mentioned by shipping "packs an order"
+
     If lines[].sku were removed, it would break:
       shipping "packs an order"
 

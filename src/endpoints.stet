@@ -224,7 +224,10 @@ fn uncalled(endpoints: [Text], placements: [Placement]) -> List<Text> {
 fn Report.endpoint_sections(self) -> List<Text> {
   var lines = List<Text>()
   for endpoint, unused in @unused_at {
-    lines += section("Fields that nobody relies on at {json.quote(endpoint)}:", field_lines(unused))
+    lines += section(
+      "Fields that nobody relies on at {json.quote(endpoint)}:",
+      unused_lines(unused),
+    )
   }
 
   lines += section("Endpoints that nobody calls:", @unused_endpoints.map(name => json.quote(name)))

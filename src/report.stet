@@ -10,6 +10,7 @@ import ./path { Step, only_path_with_its_text, path_text, place_name, spelling }
 import ./placement { Placement }
 import ./printing { on_one_line }
 import ./replay { Verdict }
+import ./unseen
 import ./usage { Sightings, is_mentioned, is_unmentioned, mentions }
 import ./value { Value }
 
@@ -34,6 +35,18 @@ pub type Report {
 
   // The endpoints at which no example counts. There are none while any example is unplaced.
   pub readonly unused_endpoints: List<Text>,
+
+  // The fields that a verified example mentions and no reply had, in the order written. Each has
+  // the first such example.
+  pub readonly unseen: Map<Text, ExampleId>,
+
+  // A map like `unseen` for each endpoint, in the order that they were listed. It goes by just the
+  // examples placed there, and their replies.
+  pub readonly unseen_at: Map<Text, Map<Text, ExampleId>>,
+
+  // A map like `unseen` for just what the examples with no endpoint mention. It goes by every
+  // reply.
+  pub readonly unseen_unplaced: Map<Text, ExampleId>,
 
   examples: List<Example>,
   placements: List<Placement>,  // There's one for each example, even one that was skipped.
@@ -83,20 +96,25 @@ pub UnknownField is Shown {
 pub fn new(
   take examples: List<Example>,
   take placements: List<Placement>,
+  are_verified: [Bool],
   take outcomes: List<Outcome>,
   sightings: Sightings,
   sightings_at: Map<Text, Sightings>,
 ) -> Report {
-  require placements.size == examples.size
+  require placements.size == examples.size, are_verified.size == examples.size
   require outcomes.size <= examples.size
 
   mentioned = index_fields(examples)
+  never_had = unseen.find(examples, placements, are_verified, sightings, sightings_at)
   Report {
     skipped: examples.size - outcomes.size,
     contradictions: contradictions.find(examples),
     unused: sightings.unused(examples),
     unused_at: unused_at_each(sightings_at, examples, placements),
     unused_endpoints: uncalled(sightings_at.keys(), placements),
+    unseen: never_had.overall,
+    unseen_at: never_had.at,
+    unseen_unplaced: never_had.unplaced,
     outcomes,
     examples,
     placements,
@@ -256,11 +274,16 @@ pub Report is Shown {
 
     // Without endpoints the router is never asked, and with no examples no field is unused.
     if @placements.any(placement => placement is :not_asked) {
-      lines += section("Fields that nobody relies on:", field_lines(@unused))
+      lines += section("Fields that nobody relies on:", unused_lines(@unused))
     } else {
       lines += @endpoint_sections()
     }
 
+    for endpoint, fields in @unseen_at {
+      lines += section("Fields that no reply had at {json.quote(endpoint)}:", unseen_lines(fields))
+    }
+
+    lines += section("Fields that no reply had:", unseen_lines(@unseen_unplaced))
     lines.join("\n")
   }
 }
@@ -279,6 +302,10 @@ fn section(heading: Str, entries: [Text]) -> List<Text> {
   ["", heading] + entries.map(entry => "  {entry}")
 }
 
-fn field_lines(unused: Map<Text, ExampleId>) -> List<Text> {
+fn unused_lines(unused: Map<Text, ExampleId>) -> List<Text> {
   unused.map((field, example) => "{field}, in the reply to {example}")
+}
+
+fn unseen_lines(fields: Map<Text, ExampleId>) -> List<Text> {
+  fields.map((field, example) => "{field}, mentioned by {example}")
 }

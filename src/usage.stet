@@ -11,7 +11,7 @@ pub type Sightings { first_seen_in: Map<List<Step>, ExampleId> }
 
 pub fn Sightings.new() -> Sightings { Sightings { first_seen_in: Map() } }
 
-pub spec fn Sightings.has(self, path: List<Step>) -> Bool { @first_seen_in.has(path) }
+pub fn Sightings.has(self, path: List<Step>) -> Bool { @first_seen_in.has(path) }
 
 pub fn Sightings.add(edit self, reply: Value, example: ExampleId) {
   claim every path: List<Step> {

@@ -665,6 +665,9 @@ test "the text ends with just the fields that verified examples mention and no r
     (edit _, request) => replies[number_in(request)].json(),
   )
 
+  expect routed.unseen.entry_list() == plain.unseen.entry_list()
+  expect plain.unseen.entry_list() == plain.unseen_unplaced.entry_list()
+
   sections = listed.map(
     endpoint => unseen_section(
       "Fields that no reply had at \"{endpoint}\":",

@@ -116,9 +116,10 @@ test "nothing that a report quotes can change its lines, or send a control code"
 // Returns the text of two reports, which have `words` wherever they name an endpoint or a router's
 // failure. One lists an endpoint that nobody calls, and the other has unplaced examples.
 fn endpoints_quoting(words: Str) -> Text {
+  hopeful = contract("mobile", "\{{json.quote(words)}: \{\"$optional\": 1}}", request: "0")
   reports = [1, 3].map(
     count => contracts.verify_endpoints(
-      List.filled_by(count, i => contract("billing", "1", request: "{i}")),
+      List.filled_by(count, i => contract("billing", "1", request: "{i}")) + [hopeful],
       ["{words} 0", "{words} idle"],
       request => if request == "2" {
         fail Complaint { reason: words }

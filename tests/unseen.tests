@@ -1,6 +1,6 @@
 // Fields that a verified example mentions, and that no reply had.
 
-import contracts { Contract, Report }
+import contracts { Contract, ExampleId, Report }
 import json
 import ./helpers { contract, verify_reply }
 
@@ -95,4 +95,17 @@ test "examples with the same caller and name are each judged by their own verdic
   all = [contract("a", `{"broken": 1}`), contract("a", `{"fine": {"$optional": 1}}`)]
   expect ending(verify_reply(if each(true, false) { all.reversed() } else { all }, "\{}"))
     == "Fields that no reply had:\n  fine, mentioned by a \"it\""
+}
+
+test "the data has the fields for the whole service, for each endpoint and for unplaced examples" {
+  audit = contract("audit", `{"lines": {"$optional": [{"skew": 1}]}}`, request: `{"to": "old"}`)
+  endpoints: List<Text> = ["users", "orders"]
+  report = contracts.verify_endpoints([billing(), audit], endpoints, route, set_up, respond)
+  pays = ExampleId { caller: "billing", name: "pays" }
+  expect report.passed()
+  expect report.unseen == Map.of_pairs([("lines[].skew", pays)])
+  expect report.unseen_at.keys() == endpoints and report.unseen_at["users"].is_empty()
+  expect report.unseen_at["orders"] == Map.of_pairs([("note", pays), ("lines[].skew", pays)])
+  expect report.unseen_unplaced
+    == Map.of_pairs([("lines[].skew", ExampleId { caller: "audit", name: "it" })])
 }
