@@ -50,3 +50,74 @@ test "a long value is cut after 200 characters, but only in the text" {
   expect problem_lines(report) == [`s: expected "a", but found "` + shown]
   expect mismatches_in(report) == [Mismatch { path: "s", expected: `"a"`, found: value }]
 }
+
+// Only a list's positions may be ignored, and not a name's digits or what looks like a position.
+table Name       | json: Str | step: Str {
+  plain_0        | `"a0"`    | ".a0"
+  plain_1        | `"a1"`    | ".a1"
+  bracketed_0    | `"[0]"`   | `["[0]"]`
+  bracketed_1    | `"[1]"`   | `["[1]"]`
+  after_quote_0  | `"\"[0]"` | `["\"[0]"]`
+  after_quote_1  | `"\"[1]"` | `["\"[1]"]`
+  with_backslash | `"\\"`    | `["\\"]`
+}
+
+type Cell = right | wrong | missing
+type Cells = List<Cell> where it.size <= 12
+type Rows = List<[Cells; 2]> where it.size <= 12
+
+fn object_of(names: [Name], value: fn(Int) -> Text) -> Text {
+  "\{" + List.filled_by(names.size, i => "{names[i].json}: {value(i)}").join(",") + "}"
+}
+
+fn cells_json(cells: [Cell]) -> Text {
+  items = cells.map(cell => match cell {
+    :right => `{"v": 1}`
+    :wrong => `{"v": 2}`
+    :missing => "\{}"
+  })
+
+  "[" + items.join(",") + "]"
+}
+
+test "every mismatch is among the first three of its kind, or is counted in place of the fourth" (
+  first: Name,
+  rows: Rows,
+) {
+  names = [first, Name.all[(Int(first) + 1) % Name.all.size]]
+  shape = `{"$each": ` + object_of(names, _ => `{"$each": {"v": 1}}`) + "}"
+  reply = "[" + rows.map(row => object_of(names, i => cells_json(row[i]))).join(",") + "]"
+  totals = [0, 1].map(column => rows.sum(row => row[column].count(cell => cell is not :right)))
+
+  var lines = List<Text>(), so_far = [0, 0]
+  for i, row in rows {
+    for column, name in names {
+      for j, cell in row[column] {
+        if cell is :right { continue }
+        so_far[column] += 1
+        instead = if cell is :wrong { "found 2" } else { "it's missing" }
+        if so_far[column] <= 3 {
+          lines.push("[{i}]{name.step}[{j}].v: expected 1, but {instead}")
+        }
+
+        if so_far[column] == 4 {
+          lines.push("and {totals[column] - 3} more at []{name.step}[].v")
+        }
+      }
+    }
+  }
+
+  report = verify_reply([contract("a", shape)], reply)
+  expect problem_lines(report) == lines
+  expect mismatches_in(report).size == totals.sum()
+}
+
+test "any found value is shown up to its 200th character, however many bytes each takes" {
+  size = each(196..204)
+  piece = each("x", "é", "\u{1f600}", `\n`, `\\`)
+  value = each(`"` + piece.repeat(size / piece.char_count()) + `"`, "0." + "1".repeat(size))
+  characters = value.char_list().map(c => "{c}")
+  shown = characters.first_items(200).join("") + if characters.size > 200 { "..." } else { "" }
+  expect problem_lines(verify_reply([contract("a", "null")], value))
+    == ["the reply: expected null, but found {shown}"]
+}
