@@ -21,6 +21,7 @@ None.
 11. An example that's run is judged just as it would be in a full run.
 12. A run that skipped anything says so.
 13. A field that a verified example mentions and no reply had never goes unreported.
+14. Every mismatch is either shown or counted in the text.
 
 ## Other rules
 - A contract's file may nest 100 levels deep. A reply may nest to any depth, but its fields below
@@ -30,6 +31,9 @@ None.
   refused.
 - A broken example has a mismatch for every place that's wrong. But if a list that's written out
   has the wrong length, that's its only mismatch, and its items aren't compared.
+- Only a report's text shortens mismatches. Printing one by itself, or a verdict's `problems()`, gives
+  each one whole. The 200 characters are code points of the value's JSON in its normal form, with
+  its quotes and escapes. An expected value and a contradiction are never shortened.
 - If a reply repeats a name, its last value counts. A contract that repeats one is refused, and so
   is one that gives two examples the same name.
 - Names and strings are compared character by character, so case, spaces and accents all count.

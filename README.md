@@ -94,6 +94,10 @@ can't go unchecked.
 | `who_relies_on(field)` | The examples that mention the field or anything beneath it |
 | `who_would_break(field, change)` | The examples that wouldn't accept its being `:removed`, or a new value, as in `:becomes("null")` |
 
+Where one example's mismatches differ only in their list positions, the text shows the first three,
+and then a line such as `and 9,997 more at rows[].id`. It cuts a found value after 200 characters,
+and adds `...`. The verdict has every mismatch whole.
+
 An `unseen` field is optional, or is beneath an empty list or a null, so it doesn't fail the run. But
 nothing tested it, and it may have been renamed or misspelled. The text ends with them:
 

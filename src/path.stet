@@ -32,6 +32,20 @@ pub fn path_text(path: [Step]) -> Text {
   out
 }
 
+// Turns a path's text, such as lines[2].sku, into lines[].sku. What's in a quoted name is kept.
+pub fn without_positions(path: Str) -> Text {
+  var out = "", is_quoted = false, is_escaped = false
+  for c in path.chars {
+    if not is_quoted and c.is_digit() and out.ends_with("[") { continue }
+
+    out.push_char(c)
+    if c == '"' and not is_escaped { is_quoted = not is_quoted }
+    is_escaped = c == '\\' and not is_escaped
+  }
+
+  out
+}
+
 // Names a place in a message, where the empty path wouldn't show.
 pub fn place_name(path: Str) -> Str {
   if path.is_empty() { "the reply" } else { path }

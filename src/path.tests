@@ -13,3 +13,12 @@ test "different paths never look alike, even with names that imitate paths" {
     }
   }
 }
+
+test "a path's text loses its list positions, and nothing else" {
+  steps: List<Step> = [:item(0), :item(190)]
+    + ["0", "a1", "[0]", "é[1", `"`, `"[0]`, "\\", `\"[0]`].map(name => Step.field(name))
+
+  path = [each(steps), each(steps), each(steps)]
+  expect without_positions(path_text(path))
+    == path_text(path.map(step => if step is :item(_) { Step.any_item } else { copy step }))
+}

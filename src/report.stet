@@ -3,6 +3,7 @@
 part endpoints, proofs/endpoints
 
 import json
+import ./abridging
 import ./contract { Example, ExampleId }
 import ./contradictions { Contradiction }
 import ./impact { can_spoil }
@@ -257,7 +258,7 @@ pub Report is Shown {
       for failure in failures {
         at = if failure.placement is :at(endpoint) { " at {json.quote(endpoint)}" } else { "" }
         lines.push("  {json.quote(failure.example.name)}{at}")
-        for problem in failure.verdict.problems() { lines.push("    {problem}") }
+        for problem in problem_lines(failure.verdict) { lines.push("    {problem}") }
       }
     }
 
@@ -294,6 +295,10 @@ fn Report.summary(self) -> Text {
   total = @outcomes.size.with_noun("example", "examples")
   skipped = if @skipped > 0 { ", {@skipped.with_commas()} skipped" } else { "" }
   "{word}: {verified.with_commas()} of {total} verified{skipped}."
+}
+
+fn problem_lines(verdict: Verdict) -> List<Text> {
+  if verdict is :broken(mismatches) { abridging.lines(mismatches) } else { verdict.problems() }
 }
 
 // A section with no entries is left out.

@@ -56,6 +56,16 @@ fn long_list() -> Bool {
     and "{report}".count(batch) == 1
 }
 
+// A field is renamed in each of 10,000 rows, for 200 examples.
+fn renamed_field() -> Bool {
+  all = [contract(0, joined(200, i => example(i, "{i}", `{"$each": {"id": 1}}`)))]
+  report = verify(all, "[" + joined(10_000, _ => `{"ID": 1}`) + "]")
+  text = "{report}"
+  report.outcomes.all(outcome => outcome.verdict is :broken(found) and found.size == 10_000)
+    and text.count("and 9,997 more at [].id") == 200
+    and text.size < 50_000
+}
+
 // Request i goes to endpoint i % 1,000, and the last 1,000 are unplaced. Each of those mentions
 // fields of its own, which mustn't be gathered again for each endpoint.
 fn many_endpoints() -> Bool {
@@ -122,6 +132,7 @@ fn main() {
   check("many examples", many_examples)
   check("a wide object", wide_object)
   check("a long list", long_list)
+  check("a renamed field", renamed_field)
   check("many endpoints", many_endpoints)
   check("many callers", many_callers)
 }
