@@ -78,7 +78,10 @@ JSON, and the `reply` that it needs. It may name a starting condition in `given`
 | `{"$$ref": S}` | A field whose own name begins with `$`, here `$ref` |
 
 `Contract.parse` fails with a `json.Error` on anything that it doesn't know, so a misspelled marker
-can't go unchecked.
+can't go unchecked. Printing the error gives the mistake's place, on one line:
+
+    "examples[0].givn": isn't allowed here. Did you mean given?
+    "examples[1].reply.customer.id": is repeated in its object
 
 ## Reading a report
 

@@ -31,7 +31,12 @@ pub type Contract { pub readonly caller: Text, internal readonly examples: List<
 // Reads a contract's file. An unknown name is refused, since a misspelled "given" would otherwise
 // run the example under the wrong condition.
 pub fn Contract.parse(source: [u8]) -> Contract fails json.Error {
-  document = json.parse_with(source, json.Options { max_depth: value.max_contract_depth })
+  // A json.Error prints * for a document's own names, in case they're private. A contract's aren't.
+  read_contract(source) catch e { fail e.with_logged_path("{e.path}") }
+}
+
+fn read_contract(source: [u8]) -> Contract fails json.Error {
+  document = parse_json(source)
   document.root().deny_unknown_names(["caller", "examples"])
   caller = read_name(document.at("caller"))
 
@@ -46,6 +51,46 @@ pub fn Contract.parse(source: [u8]) -> Contract fails json.Error {
   }
 
   Contract { caller, examples }
+}
+
+// The parser doesn't say where a name is repeated or a value is too deep. So a text that it refuses
+// for either is read again without those rules, to find the place.
+fn parse_json(source: [u8]) -> json.Doc fails json.Error {
+  strict = json.Options { max_depth: value.max_contract_depth }
+  json.parse_with(source, strict) catch e {
+    if e.cause is :duplicate_name | :too_deep {
+      lenient = json.Options { ..strict, allow_duplicates: true, keep_deeper_raw: true }
+      deny_repeats_and_depth(json.parse_with(source, lenient).root())
+    }
+
+    fail e
+  }
+}
+
+// Fails at the first repeated name or unread value, in the order written.
+// allow(may-not-terminate): the parser leaves whatever is below max_contract_depth unread.
+fn deny_repeats_and_depth(node: json.Node) fails json.Error {
+  match node.value() {
+    :list(items) => for item in items { deny_repeats_and_depth(item) }
+    :object(members) => {
+      var names = Set<Text>()
+      for member in members {
+        if not names.add(member.name) {
+          fail json.Error {
+            ..member.value.error("is repeated in its object"),
+            cause: :duplicate_name,
+          }
+        }
+
+        deny_repeats_and_depth(member.value)
+      }
+    }
+    :raw => fail json.Error {
+      ..node.error("is nested too deeply: the limit is {value.max_contract_depth} levels"),
+      cause: :too_deep,
+    }
+    :missing | :null | :bool(_) | :number(_) | :text(_) => {}
+  }
 }
 
 fn read_example(node: json.Node, caller: Str) -> Example fails json.Error {

@@ -34,7 +34,8 @@ test "a mistake is refused with its place" {
   expect refusal(`{"name": "a", "request": 1, "reply": {"id": {"$kind": "int"}}}`)
     == `"examples[0].reply.id.$kind": must be string, number, integer, boolean, object, list or any`
   expect refusal(`{"name": "a", "request": 1, "reply": {"id": 1, "id": 2}}`)
-    == "has a duplicate key in an object"
+    == `"examples[0].reply.id": is repeated in its object`
+  expect with_examples(`{"name": "a", "name": "a"}`) fails json.Error { cause: :duplicate_name, .. }
   expect refusal(`{"name": "a", "request": 1, "reply": 1}, {"name": "a", "request": 2, "reply": 2}`)
     == `"examples[1].name": is used by an earlier example`
   expect Contract.parse(`{"caller": "", "examples": []}`) fails json.Error { path: "caller", .. }
