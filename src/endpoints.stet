@@ -34,7 +34,7 @@ pub fn Report.who_relies_on_at(self, endpoint: Str, field: Str) -> List<ExampleI
   }
 
   claim (fails UnknownEndpoint) == not @unused_at.has(endpoint)
-  claim if @unused_at.has(endpoint) and @has_mentioned_field_at(endpoint, field) { succeeds }
+  claim if @unused_at.has(endpoint) and @has_mentioned_path_at(endpoint, field) { succeeds }
 
   @check_listed(endpoint)
   path = @used_path_at(endpoint, field) else return []
@@ -66,7 +66,7 @@ pub fn Report.who_would_break_at(self, endpoint: Str, field: Str, change: Change
   }
 
   claim (fails UnknownEndpoint) == not @unused_at.has(endpoint)
-  claim if @unused_at.has(endpoint) and @has_mentioned_field_at(endpoint, field) {
+  claim if @unused_at.has(endpoint) and @has_mentioned_path_at(endpoint, field) {
     succeeds == (change is not :becomes(text) or value.parse(text) returns _)
   }
 
@@ -87,7 +87,7 @@ fn Report.check_listed(self, endpoint: Str) fails UnknownEndpoint {
 fn Report.used_path_at(self, endpoint: Str, field: Str) -> List<Step>? fails UnknownField {
   require @unused_at.has(endpoint)
 
-  claim if @has_mentioned_field_at(endpoint, field) { succeeds }
+  claim if @has_mentioned_path_at(endpoint, field) { succeeds }
   claim every path: List<Step> {
     if succeeds and spelling(path) == field.bytes {
       if result is some(found) {

@@ -62,7 +62,7 @@ proof fn only_mentions_are_spoiled(shape: Shape, path: [Step], replacement: Valu
 }
 
 // Whether `after` is `before` with the field at `path` replaced or removed, in any of the places
-// that the path stands for.
+// that the path stands for. Removing a list's items leaves it empty.
 spec fn is_changed(before: Value, after: Value, path: [Step], replacement: Value?) -> Bool {
   decreases path.size
 
@@ -81,8 +81,12 @@ spec fn is_changed(before: Value, after: Value, path: [Step], replacement: Value
       }
     :any_item => before is :list(had)
       and after is :list(has)
-      and had.size == has.size
-      and every i in 0..had.size { is_changed(had[i], has[i], path[1..], replacement) }
+      and if path.size == 1 and replacement is none {
+        has.size == 0
+      } else {
+        had.size == has.size
+          and every i in 0..had.size { is_changed(had[i], has[i], path[1..], replacement) }
+      }
     :item(_) => false
   }
 }

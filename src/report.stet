@@ -72,16 +72,14 @@ pub type Report {
 pub spec fn examples_of(report: Report) -> [Example] { report.examples }
 pub spec fn placements_of(report: Report) -> [Placement] { report.placements }
 
-// Whether the map has each field that the examples mention, under its own text.
+// Whether the map has each path that the examples mention, under its own text.
 spec fn is_index_of(index: Map<Text, List<Step>>, examples: [Example]) -> Bool {
   (every field, path in index { field.bytes == spelling(path) }) and every path: List<Step> {
-    if is_field(path) and is_mentioned(path, examples) {
+    if path.size > 0 and is_mentioned(path, examples) {
       any _, found in index { found == path }
     }
   }
 }
-
-spec fn is_field(path: [Step]) -> Bool { path.last() is some(:field(_)) }
 
 // `becomes` holds the field's new value, as JSON.
 pub type Change = removed | becomes(Text)
@@ -179,7 +177,7 @@ pub fn Report.who_relies_on(self, field: Str) -> List<ExampleId> fails UnknownFi
     }
   }
 
-  claim if @has_mentioned_field(field) { succeeds }
+  claim if @has_mentioned_path(field) { succeeds }
 
   @examples_where(field, relies_on)
 }
@@ -216,8 +214,9 @@ pub fn Report.who_would_break(self, field: Str, change: Change) -> List<ExampleI
     }
   }
 
-  // It answers for every field that a contract mentions, unless the new value isn't JSON.
-  claim if @has_mentioned_field(field) {
+  // It answers for every field and all the items that a contract mentions, unless the new value
+  // isn't JSON.
+  claim if @has_mentioned_path(field) {
     succeeds == (change is not :becomes(text) or value.parse(text) returns _)
   }
 
@@ -244,9 +243,9 @@ spec fn Report.is_mentioned_by(self, id: ExampleId, path: [Step]) -> Bool {
   any example in @examples { example.id == id and mentions(example.reply, path) }
 }
 
-spec fn Report.has_mentioned_field(self, field: [u8]) -> Bool {
+spec fn Report.has_mentioned_path(self, field: [u8]) -> Bool {
   any path: List<Step> {
-    spelling(path) == field and is_field(path) and is_mentioned(path, @examples)
+    spelling(path) == field and path.size > 0 and is_mentioned(path, @examples)
   }
 }
 

@@ -88,10 +88,31 @@ fn Want.fields(self, at: Str) -> List<Text> {
   }
 }
 
-// Replaces a field wherever it occurs, or removes it if `replacement` is none.
+// The path of the items of each list, as in .a[].
+fn Doc.lists(self, at: Str) -> List<Text> {
+  match self {
+    :atom(_) => []
+    :list(items) => ["{at}[]"] + items.flat_map(item => item.lists("{at}[]"))
+    :object(members) => members.flat_map(((name, member)) => member.lists("{at}.{name}"))
+  }
+}
+
+// The same for each list that's wanted, with whether it has to be empty.
+fn Want.lists(self, at: Str) -> List<(Text, Bool)> {
+  match self {
+    :atom(_) | :kind(_) => []
+    :nullable(inner) => inner.lists(at)
+    :list(wants) => [("{at}[]", wants.is_empty())] + wants.flat_map(want => want.lists("{at}[]"))
+    :each(inner, _) => [("{at}[]", false)] + inner.lists("{at}[]")
+    :object(fields) => fields.flat_map(field => field.want.lists("{at}.{field.name}"))
+  }
+}
+
+// Replaces a field or a list's items wherever they occur, or removes them if `replacement` is none.
 fn Doc.changed(self, at: Str, field: Str, replacement: Doc?) -> Doc {
   match self {
     :atom(_) => self
+    :list(items) if field == "{at}[]" => :list(items.filter_map(_ => replacement))
     :list(items) => :list(items.map(item => item.changed("{at}[]", field, replacement)))
     :object(members) => :object(members.filter_map(((name, member)) => {
       path = "{at}.{name}"
@@ -106,7 +127,7 @@ fn Doc.changed(self, at: Str, field: Str, replacement: Doc?) -> Doc {
 // Callers whose wants were unrelated would nearly always clash at the top. So a case chooses what
 // each level of the reply is, and each caller chooses what it wants of that level.
 type Level = list | object
-type Form = Int where 0 <= it <= 5
+type Form = Int where 0 <= it <= 6
 data Choice { form: Form, is_nullable: Bool }
 type Leaf = Int where 0 <= it <= 9
 data Caller { choices: [Choice; 2], leaf: Leaf }
@@ -138,6 +159,8 @@ fn wrapped(inner: Want, level: Level, form: Form) -> Want {
     ])
     (:object, 4) =>
       :object(["a", "b"].map(name => WantedField { name, want: inner, is_optional: name == "b" }))
+    (:list, 6) => :list([])
+    (:object, 6) => :object([])
     else => any_value
   }
 }
@@ -597,6 +620,27 @@ fn Trial.reply(self, levels: [Level; 2]) -> Doc {
   pick(docs.filter(doc => doc.fields("").size <= fewest + @slack), any_value, false, @number)
 }
 
+// Each example's caller and request are its position.
+fn contracts_on_trial(trials: [Trial], wants: [Want]) -> List<Contract> {
+  List.filled_by(trials.size, i => {
+    given = if trials[i].fate is :no_reply { "down" } else { "paid" }
+    contract("{i}", wants[i].json(), given, "{i}")
+  })
+}
+
+// Runs the trials that aren't skipped, each with its own route and reply.
+fn verify_trials(trials: [Trial], wants: [Want], replies: [Doc], listed: [Text]) -> Report {
+  chosen = List.filled_by(trials.size, i => i).filter(i => trials[i].fate is not :skipped)
+  contracts.verify_callers_with_endpoints(
+    contracts_on_trial(trials, wants),
+    chosen.map(i => "{i}"),
+    listed,
+    request => trials[number_in(request)].route.endpoint.map(name => Text(name)),
+    row_for,
+    (edit _, request) => replies[number_in(request)].json(),
+  )
+}
+
 // The section on what the examples at `verified` mention, and those at `replied` didn't get.
 fn unseen_section(
   heading: Str,
@@ -632,20 +676,11 @@ test "the text ends with just the fields that verified examples mention and no r
   wants = trials.map(trial => trial.caller.want(levels))
   replies = trials.map(trial => trial.reply(levels))
   positions = List.filled_by(trials.size, i => i)
-  all = positions.map(
-    i => contract(
-      "{i}",
-      wants[i].json(),
-      if trials[i].fate is :no_reply { "down" } else { "paid" },
-      "{i}",
-    )
-  )
-
   names = positions.filter(i => trials[i].fate is not :skipped).map(i => "{i}")
   replied = positions.filter(i => trials[i].fate is not :skipped | :no_reply)
   verified = replied.filter(i => accepts(wants[i], replies[i]))
   plain = contracts.verify_callers(
-    all,
+    contracts_on_trial(trials, wants),
     names,
     row_for,
     (edit _, request) => replies[number_in(request)].json(),
@@ -656,15 +691,7 @@ test "the text ends with just the fields that verified examples mention and no r
 
   var listed = List<Text>()
   for endpoint in endpoints { listed.push_unique(endpoint.name) }
-  routed = contracts.verify_callers_with_endpoints(
-    all,
-    names,
-    listed,
-    request => trials[number_in(request)].route.endpoint.map(name => Text(name)),
-    row_for,
-    (edit _, request) => replies[number_in(request)].json(),
-  )
-
+  routed = verify_trials(trials, wants, replies, listed)
   expect routed.unseen.entry_list() == plain.unseen.entry_list()
   expect plain.unseen.entry_list() == plain.unseen_unplaced.entry_list()
 
@@ -682,4 +709,58 @@ test "the text ends with just the fields that verified examples mention and no r
   expect from_first_unseen(routed)
     == sections.join("")
       + unseen_section("Fields that no reply had:", unplaced, replied, wants, replies)
+}
+
+test "questions about items are answered just where there's a list, and name just who's affected" (
+  levels: [Level; 2],
+  trials: [Trial; 3],
+  is_removed: Bool,
+  number: u16,
+) {
+  wants = trials.map(trial => trial.caller.want(levels))
+  replies = trials.map(trial => trial.reply(levels))
+  listed: List<Text> = ["orders", "users"]
+  report = verify_trials(trials, wants, replies, listed)
+
+  docs = world(levels)
+  new = pick(world(levels[1..]), any_value, false, number)
+  replacement = if is_removed { none } else { some(new) }
+  change: Change = if is_removed { :removed } else { :becomes(new.json()) }
+  positions = List.filled_by(trials.size, i => i)
+  unplaced = positions.filter(i => not listed.any(name => trials[i].route.endpoint == name))
+  for items in ["[]", "[][]", ".a[]", ".b[]", "[][][]", "[].a[]", ".a.b[]"] {
+    path = items.trim_prefix(".")
+    wanting = positions.filter(i => wants[i].lists("").any(list => list.0 == items))
+    relying = positions.filter(i => wants[i].lists("").has((Text(items), false)))
+    having = positions.filter(
+      i => trials[i].fate is not :skipped | :no_reply and replies[i].lists("").has(items)
+    )
+    breaking = wanting.filter(
+      i => docs.any(
+        doc => accepts(wants[i], doc) and not accepts(wants[i], doc.changed("", items, replacement))
+      )
+    )
+
+    if wanting.is_empty() and having.is_empty() {
+      expect report.who_relies_on(path) fails UnknownField { .. }
+      expect report.who_would_break(path, change) fails UnknownField { .. }
+    } else {
+      expect report.who_relies_on(path).map(position_of) == relying
+      expect report.who_would_break(path, change).map(position_of) == breaking
+    }
+
+    for endpoint in listed {
+      placed = positions.filter(i => trials[i].route.endpoint == endpoint)
+      counting = placed + unplaced
+      if wanting.any(i => counting.has(i)) or having.any(i => placed.has(i)) {
+        expect report.who_relies_on_at(endpoint, path).map(position_of)
+          == relying.filter(i => counting.has(i))
+        expect report.who_would_break_at(endpoint, path, change).map(position_of)
+          == breaking.filter(i => counting.has(i))
+      } else {
+        expect report.who_relies_on_at(endpoint, path) fails UnknownField { .. }
+        expect report.who_would_break_at(endpoint, path, change) fails UnknownField { .. }
+      }
+    }
+  }
 }

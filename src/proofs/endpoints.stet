@@ -68,10 +68,10 @@ spec fn Report.is_mentioned_at_by(self, endpoint: Str, id: ExampleId, path: [Ste
   }
 }
 
-spec fn Report.has_mentioned_field_at(self, endpoint: Str, field: [u8]) -> Bool {
+spec fn Report.has_mentioned_path_at(self, endpoint: Str, field: [u8]) -> Bool {
   any path: List<Step> {
     spelling(path) == field
-      and is_field(path)
+      and path.size > 0
       and is_mentioned_at(path, endpoint, @examples, @placements)
   }
 }
