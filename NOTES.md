@@ -22,6 +22,7 @@ None.
 12. A run that skipped anything says so.
 13. A field that a verified example mentions and no reply had never goes unreported.
 14. Every mismatch is either shown or counted in the text.
+15. When I ask who would break if a list's items changed, nobody who would break is left out.
 
 ## Other rules
 - A contract's file may nest 100 levels deep. A reply may nest to any depth, but its fields below
@@ -59,6 +60,7 @@ None.
 - Expectations that a null, a missing field or an empty list would reconcile aren't contradictory.
 - `who_would_break` goes by the contracts alone. So it names an example that was skipped or couldn't
   be run, and one that needs the field only when an optional parent is there or a list has items.
+- Needing `{"$kind": "list"}` relies on that list's items, though no change to them breaks it.
 - A report's text escapes line breaks and other control characters in a caller's name and in the
   provider's and the router's failures. Its data has them as they were.
 - The router is asked once for each example, just before its condition is set up, and so even if

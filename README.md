@@ -113,6 +113,11 @@ quoted, as in `["$ref"]`, unless it's made of ASCII letters, digits, `_` and `-`
 share their fields, so `lines[0].sku` isn't one. Asking about a field that no contract or reply has
 fails with `UnknownField`, so a typo isn't answered with "nobody".
 
+To ask about all of a list's items, end the path with `[]`, as in `tags[]`, or just `[]` if the whole
+reply is a list. An example relies on them if it needs a list there, other than an exactly empty one.
+A new value replaces every item, and `:removed` leaves the list empty. They're unknown unless a
+contract or a reply has a list there. Items aren't fields, so they're never `unused` or `unseen`.
+
 ## Endpoints
 
 Replies from different endpoints share names such as `id` and `status`, so a caller who needs
@@ -165,7 +170,7 @@ route"`.
 
 Asking about an endpoint that isn't listed fails with `UnknownEndpoint`. A field is an
 `UnknownField` at an endpoint if no example counting there mentions it, and no reply to one placed
-there had it. `unused`, `unseen` and the questions without an endpoint still cover the whole
+there had it. A list's items are unknown there if none of those has the list. `unused`, `unseen` and the questions without an endpoint still cover the whole
 service.
 
 ## Choosing callers

@@ -83,7 +83,8 @@ fn Report.check_listed(self, endpoint: Str) fails UnknownEndpoint {
 }
 
 // Returns a field's path, or none if it's unused at the endpoint. A field that a reply there had is
-// either unused there, or mentioned by an example that counts there. So any other is unknown.
+// either unused there, or mentioned by an example that counts there. So any other is unknown. A
+// list's items are known wherever there's a list, even if nobody relies on them.
 fn Report.used_path_at(self, endpoint: Str, field: Str) -> List<Step>? fails UnknownField {
   require @unused_at.has(endpoint)
 
@@ -99,12 +100,13 @@ fn Report.used_path_at(self, endpoint: Str, field: Str) -> List<Step>? fails Unk
   }
 
   if @unused_at[endpoint].has(field) { return none }
-  path = @mentioned.get(field) else fail UnknownField { field }
+  path = @paths.get(field) else fail UnknownField { field }
   proof only_path_with_its_text(path)
-  if not @examples_at(endpoint).any(example => relies_on(example, path)) {
-    fail UnknownField { field }
-  }
+  is_known = @lists_at[endpoint].has(path)
+    or @examples_at(endpoint)
+      .any(example => relies_on(example, path) or usage.empty_lists([example]).has(path))
 
+  if not is_known { fail UnknownField { field } }
   path
 }
 

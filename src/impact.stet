@@ -1,4 +1,4 @@
-// Works out from the contracts whom a change to one field would break.
+// Works out from the contracts whom a change to one field, or to a list's items, would break.
 
 import ./matching { mismatches }
 import ./path { Step }
@@ -7,7 +7,7 @@ import ./usage { mentions }
 import ./value { Value }
 
 // Whether the shape objects to the field at `path` holding `replacement`, or to its being missing
-// if that's none.
+// if that's none. A path that ends in `any_item` is all of a list's items.
 pub fn rejects(shape: Shape, path: [Step], replacement: Value?) -> Bool {
   // If a change to the field can spoil any reply, this says so.
   claim every before: Value, after: Value {
@@ -31,6 +31,8 @@ pub fn rejects(shape: Shape, path: [Step], replacement: Value?) -> Bool {
       if field.name != name { return false }
       if is_removed_here { field.is_required } else { rejects(field.shape, rest, replacement) }
     })
+    :items(shapes) if is_removed_here => step is :any_item and not shapes.is_empty()
+    :each(_, min) if is_removed_here => step is :any_item and min > 0
     :items(shapes) => step is :any_item and shapes.any(inner => rejects(inner, rest, replacement))
     :each(inner, _) => step is :any_item and rejects(inner, rest, replacement)
     :nullable(inner) => rejects(inner, path, replacement)

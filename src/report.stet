@@ -51,10 +51,15 @@ pub type Report {
 
   examples: List<Example>,
   placements: List<Placement>,  // There's one for each example, even one that was skipped.
-  mentioned: Map<Text, List<Step>>,
+
+  // Each path that a contract mentions, and the items of each list in a contract or a reply.
+  paths: Map<Text, List<Step>>,
+
+  // The items of each list in the replies at each endpoint.
+  lists_at: Map<Text, Set<List<Step>>>,
 }
   claim every field, _ in @unused { is_unmentioned(field, @examples) }
-  claim is_index_of(@mentioned, @examples)
+  claim is_index_of(@paths, @examples)
   claim @placements.size == @examples.size
   claim @outcomes.size + @skipped == @examples.size
 
@@ -81,11 +86,12 @@ spec fn is_index_of(index: Map<Text, List<Step>>, examples: [Example]) -> Bool {
   }
 }
 
-// `becomes` holds the field's new value, as JSON.
+// `becomes` holds the new value, as JSON. For a list's items, it replaces every one of them, and
+// `removed` leaves the list empty.
 pub type Change = removed | becomes(Text)
 
-// No contract or reply has a field with this path. It's probably misspelled, so it wouldn't be
-// safe to answer that nobody relies on it.
+// No contract or reply has a field, or a list's items, with this path. It's probably misspelled, so
+// it wouldn't be safe to answer that nobody relies on it.
 pub data UnknownField { field: Text }
 
 pub UnknownField is Shown {
@@ -103,7 +109,7 @@ pub fn new(
   require placements.size == examples.size, are_verified.size == examples.size
   require outcomes.size <= examples.size
 
-  mentioned = index_fields(examples)
+  paths = index_paths(examples, sightings)
   never_had = unseen.find(examples, placements, are_verified, sightings, sightings_at)
   Report {
     skipped: examples.size - outcomes.size,
@@ -117,17 +123,22 @@ pub fn new(
     outcomes,
     examples,
     placements,
-    mentioned,
+    paths,
+    lists_at: Map.of(sightings_at.keys(), name => (copy name, copy sightings_at[name].lists)),
   }
 }
 
-fn index_fields(examples: [Example]) -> Map<Text, List<Step>> {
+fn index_paths(examples: [Example], sightings: Sightings) -> Map<Text, List<Step>> {
   claim is_index_of(result, examples)
 
+  var paths = usage.mentioned_paths(examples)
+  paths.add_all(usage.empty_lists(examples))
+  paths.add_all(sightings.lists)
+
   var index = Map<Text, List<Step>>()
-  for path in usage.mentioned_paths(examples) {
+  for path in paths {
     proof only_path_with_its_text(path)
-    if path.last() is some(:field(_)) { index[path_text(path)] = path }
+    if not path.is_empty() { index[path_text(path)] = path }
   }
 
   index
@@ -169,7 +180,7 @@ pub fn Report.failures_by_caller(self) -> Map<Text, List<Outcome>> {
 }
 
 // Returns the examples that mention a field or anything beneath it. `field` is a path such as
-// lines[].sku.
+// lines[].sku. One that ends in [], such as tags[], is all of that list's items.
 pub fn Report.who_relies_on(self, field: Str) -> List<ExampleId> fails UnknownField {
   claim every path: List<Step> {
     if succeeds and spelling(path) == field.bytes {
@@ -234,7 +245,7 @@ fn new_value(change: Change) -> Value? fails json.Error {
 fn Report.examples_where(self, field: Str, test: fn(Example, [Step]) -> Bool) -> List<ExampleId>
     fails UnknownField {
   if @unused.has(field) { return [] }
-  path = @mentioned.get(field) else fail UnknownField { field }
+  path = @paths.get(field) else fail UnknownField { field }
   proof only_path_with_its_text(path)
   @examples.filter_map(example => if test(example, path) { some(example.id) } else { none })
 }

@@ -7,9 +7,14 @@ import ./value { Value }
 
 // The fields that replies have had so far, each with the first example whose reply had it. The
 // paths here have `any_item` in place of each position in a list.
-pub type Sightings { first_seen_in: Map<List<Step>, ExampleId> }
+pub type Sightings {
+  first_seen_in: Map<List<Step>, ExampleId>,
 
-pub fn Sightings.new() -> Sightings { Sightings { first_seen_in: Map() } }
+  // The path of the items of each list that they've had, even an empty one.
+  pub readonly lists: Set<List<Step>>,
+}
+
+pub fn Sightings.new() -> Sightings { Sightings { first_seen_in: Map(), lists: Set() } }
 
 pub fn Sightings.has(self, path: List<Step>) -> Bool { @first_seen_in.has(path) }
 
@@ -47,6 +52,7 @@ fn Sightings.add_below(edit self, found: Value, edit path: List<Step>, example: 
     }
     :list(items) => {
       path.push(:any_item)
+      if not @lists.has(path) { @lists.add(path) }
       for item in items { @add_below(item, edit path, example) }
       _ = path.pop()
     }
@@ -123,6 +129,29 @@ pub fn add_mentions(shape: Shape, at: [Step], edit paths: Set<List<Step>>) {
     :items(shapes) => for inner in shapes { add_mentions(inner, at + [Step.any_item], edit paths) }
     :each(inner, _) => add_mentions(inner, at + [Step.any_item], edit paths)
     :nullable(inner) => add_mentions(inner, at, edit paths)
+  }
+}
+
+// Returns the path of the items of each list that has to be empty. Those aren't mentions, since no
+// change to the items could matter.
+pub fn empty_lists(examples: [Example]) -> Set<List<Step>> {
+  var paths = Set<List<Step>>()
+  for example in examples { add_empty_lists(example.reply, [], edit paths) }
+  paths
+}
+
+fn add_empty_lists(shape: Shape, at: [Step], edit paths: Set<List<Step>>) {
+  match shape {
+    :anything | :exact(_) | :kind(_) => {}
+    :object(fields) => for field in fields {
+      add_empty_lists(field.shape, at + [Step.field(field.name)], edit paths)
+    }
+    :items(shapes) => {
+      if shapes.is_empty() { paths.add(at + [Step.any_item]) }
+      for inner in shapes { add_empty_lists(inner, at + [Step.any_item], edit paths) }
+    }
+    :each(inner, _) => add_empty_lists(inner, at + [Step.any_item], edit paths)
+    :nullable(inner) => add_empty_lists(inner, at, edit paths)
   }
 }
 

@@ -54,6 +54,8 @@ fn long_list() -> Bool {
     and report.outcomes[1].verdict.problems().size == 200_000
     and report.contradictions.map(each => each.conflicts.size) == [200_000]
     and "{report}".count(batch) == 1
+    and report.who_relies_on("[]").size == 2
+    and report.who_would_break("[]", :removed).size == 1
 }
 
 // A field is renamed in each of 10,000 rows, for 200 examples.

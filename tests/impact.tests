@@ -55,7 +55,7 @@ test "whoever mentions a field or something beneath it relies on it" {
 }
 
 test "a mistaken question isn't answered with nobody" {
-  field = each("Id", "lines.cents", "lines[0].cents", "lines[]", "")
+  field = each("Id", "lines.cents", "lines[0].cents", "id[]", "")
   expect shop().who_relies_on(field) fails UnknownField { .. }
   expect broken_by(field, :removed) fails UnknownField { .. }
   expect "{UnknownField { field: "Id" }}" == "no contract or reply has the field Id"
