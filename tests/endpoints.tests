@@ -257,3 +257,16 @@ test "an empty list of endpoints still replaces the section on unused fields" {
       audit "scans": the router named "old", which isn't listed
     """
 }
+
+test "a field that's unknown at an endpoint is said to be unknown there, and not everywhere" {
+  report = verify_with([example("mobile", "shows", "users", `{"age": {"$kind": "integer"}}`)])
+  var messages = List<Text>()
+  _ = report.who_relies_on_at("orders", "age") catch e { messages.push("{e}") }
+  _ = report.who_would_break_at("orders", "age", :removed) catch e { messages.push("{e}") }
+  _ = report.who_relies_on("agee") catch e { messages.push("{e}") }
+  expect messages == [
+    `no contract or reply has the field age at "orders"`,
+    `no contract or reply has the field age at "orders"`,
+    "no contract or reply has the field agee",
+  ]
+}
