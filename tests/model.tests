@@ -432,6 +432,17 @@ fn verify_routed(all: [Contract], listed: [Text], calls: [Call], replies: [List<
   )
 }
 
+// Both questions fail, and neither says more than that the path is unknown at that endpoint.
+fn expect_unknown_at(report: Report, endpoint: Str, path: Str, change: Change) {
+  var messages = List<Text>()
+  _ = report.who_relies_on_at(endpoint, path) catch UnknownField(e) { messages.push("{e}") }
+  _ = report.who_would_break_at(endpoint, path, change) catch UnknownField(e) {
+    messages.push("{e}")
+  }
+
+  expect messages == List.filled(2, "no contract or reply has the field {path} at \"{endpoint}\"")
+}
+
 test "each endpoint's maps and answers agree with the model, and nothing else changes" (
   levels: [Level; 2],
   most_calls: [Call; 5],
@@ -497,8 +508,7 @@ test "each endpoint's maps and answers agree with the model, and nothing else ch
         expect report.who_would_break_at(endpoint, path, change)
           == plain.who_would_break(path, change).filter(id => counting.has(position_of(id)))
       } else {
-        expect report.who_relies_on_at(endpoint, path) fails UnknownField { .. }
-        expect report.who_would_break_at(endpoint, path, change) fails UnknownField { .. }
+        expect_unknown_at(report, endpoint, path, change)
       }
     }
   }
@@ -758,8 +768,7 @@ test "questions about items are answered just where there's a list, and name jus
         expect report.who_would_break_at(endpoint, path, change).map(position_of)
           == breaking.filter(i => counting.has(i))
       } else {
-        expect report.who_relies_on_at(endpoint, path) fails UnknownField { .. }
-        expect report.who_would_break_at(endpoint, path, change) fails UnknownField { .. }
+        expect_unknown_at(report, endpoint, path, change)
       }
     }
   }
