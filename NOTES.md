@@ -73,8 +73,6 @@ None.
 - Answers to questions are in the contracts' order.
 - A question checks its endpoint first, then any new value, and then its field. A report that was
   made without endpoints knows none.
-- A field that's unknown at an endpoint fails with the same `UnknownField` as for the whole service,
-  whose message doesn't name the endpoint.
 - With endpoints, a placed example's heading among the failures ends with its endpoint. The section
   on unused fields gives way to one for each endpoint, then the endpoints that nobody calls, and
   then the unplaced examples with their reasons. An empty section is left out.

@@ -170,8 +170,9 @@ route"`.
 
 Asking about an endpoint that isn't listed fails with `UnknownEndpoint`. A field is an
 `UnknownField` at an endpoint if no example counting there mentions it, and no reply to one placed
-there had it. A list's items are unknown there if none of those has the list. `unused`, `unseen` and the questions without an endpoint still cover the whole
-service.
+there had it. A list's items are unknown there if none of those has the list. The error has that
+`endpoint`, and its message names it. `unused`, `unseen` and the questions without an endpoint still
+cover the whole service.
 
 ## Choosing callers
 

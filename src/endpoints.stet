@@ -100,13 +100,13 @@ fn Report.used_path_at(self, endpoint: Str, field: Str) -> List<Step>? fails Unk
   }
 
   if @unused_at[endpoint].has(field) { return none }
-  path = @paths.get(field) else fail UnknownField { field }
+  path = @paths.get(field) else fail UnknownField { field, endpoint }
   proof only_path_with_its_text(path)
   is_known = @lists_at[endpoint].has(path)
     or @examples_at(endpoint)
       .any(example => relies_on(example, path) or usage.empty_lists([example]).has(path))
 
-  if not is_known { fail UnknownField { field } }
+  if not is_known { fail UnknownField { field, endpoint } }
   path
 }
 

@@ -91,11 +91,15 @@ spec fn is_index_of(index: Map<Text, List<Step>>, examples: [Example]) -> Bool {
 pub type Change = removed | becomes(Text)
 
 // No contract or reply has a field, or a list's items, with this path. It's probably misspelled, so
-// it wouldn't be safe to answer that nobody relies on it.
-pub data UnknownField { field: Text }
+// it wouldn't be safe to answer that nobody relies on it. If the question named an endpoint, this
+// is only about that one, and another may have the field.
+pub data UnknownField { field: Text, endpoint: Text? = none }
 
 pub UnknownField is Shown {
-  fn text(self) -> Text { "no contract or reply has the field {@field}" }
+  fn text(self) -> Text {
+    at = if @endpoint is some(endpoint) { " at {json.quote(endpoint)}" } else { "" }
+    "no contract or reply has the field {@field}{at}"
+  }
 }
 
 pub fn new(

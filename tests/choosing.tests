@@ -147,7 +147,7 @@ test "a field that a skipped example relies on isn't unused, and it would break 
 
 test "a field that only a skipped example's reply would have had is unknown" {
   report = verify(three_contracts(), ["mobile"])
-  expect report.who_relies_on("fax") fails UnknownField { field: "fax" }
+  expect report.who_relies_on("fax") fails UnknownField { field: "fax", endpoint: none }
 }
 
 test "a contradiction is reported whoever was chosen" {

@@ -145,9 +145,13 @@ test "a field that's only known elsewhere is unknown at an endpoint" {
   report = verify_with([])
   expect report.who_would_break_at("health", "status", :removed) fails UnknownField {
     field: "status",
+    endpoint: some("health"),
   }
 
-  expect report.who_relies_on_at("health", "status") fails UnknownField { field: "status" }
+  expect report.who_relies_on_at("health", "status") fails UnknownField {
+    field: "status",
+    endpoint: some("health"),
+  }
 }
 
 test "an endpoint that isn't listed fails with its own error, before anything else is checked" {
