@@ -212,7 +212,8 @@ Int as the provider's state. They don't rule out a panic. These jobs are only te
 - Reading contracts, requests and replies. That includes which replies can be read, which values
   and requests count as the same, and whether a value is null or of a given kind.
 - The report's text, including its count of skipped examples, and the words of every error.
-- The order of outcomes, failures, fields and answers, and which example an unused field names.
+- The order of outcomes, failures, fields and answers, and which example an unused or unseen field
+  names.
 
 **Verdicts**
 
@@ -231,6 +232,7 @@ Int as the provider's state. They don't rule out a panic. These jobs are only te
 | A contradiction is reported only if no reply could satisfy all the examples for that request and condition. It names no other examples. | That it lists every place in dispute, and everyone who expects something there. |
 | If no reply could satisfy them all, a contradiction is reported, so long as each part of each example could be met by itself. | That each part of a contract can be met by itself. A `$min` above 2^48 can't. |
 | In a full run, a field is in `unused` exactly when a reply had it in its first 100 levels, and no contract mentions it or anything beneath it. Different paths are never written alike. | |
+| In a full run, a field that a verified example mentions and no reply had is in `unseen`. | That nothing else is in it, and that the same goes for a run of some callers. |
 | `who_relies_on` names just the examples that mention the field. | That two examples with the same caller and name are both given, by this or any other question. |
 | `who_would_break` names every example that the change could break, and none that doesn't mention the field. | That it leaves out one that mentions the field but wouldn't break. |
 | Both questions are answered for every field that a contract mentions, unless the new value can't be read. | That an unused field gets "nobody" and a misspelled one `UnknownField`, at an endpoint too. |
@@ -242,6 +244,7 @@ Int as the provider's state. They don't rule out a panic. These jobs are only te
 | The rules above hold whatever the router says. | That verdicts and conflicts are the very same as without endpoints. They may differ if your router changes what your provider reads. |
 | The router is asked once about each example's request. The example is placed exactly when the router names a listed endpoint, and otherwise its outcome says why not. | |
 | A field is unused at an endpoint exactly when a reply to an example placed there had it, and no example counting there mentions it or anything beneath it. | |
+| A field that a verified example mentions is in `unseen_at` where it's placed, if no reply there had it. If the example is unplaced and no reply had the field, it's in `unseen_unplaced`. | That nothing else is in them. |
 | An endpoint is unused exactly when it's listed and no example counts there. | |
 | `who_calls` names just the examples that count at the endpoint, and the other two questions keep their rules over those examples. All three fail with `UnknownEndpoint` exactly when it isn't listed. | |
 

@@ -125,7 +125,9 @@ fn replay_all<State: Owned, E: Shown>(
       == examples[..at].filter(each => is_chosen(each.id.caller)).map(each => each.id)
     invariant outcomes.size == examples[..at].filter(each => is_chosen(each.id.caller)).size
     invariant if outcomes.size == at {
-      every i, outcome in outcomes { outcome.placement == placements[i] }
+      every i, outcome in outcomes {
+        outcome.placement == placements[i] and (outcome.verdict is :verified) == are_verified[i]
+      }
     }
 
     // The fields that have been seen are just those of the replies so far.

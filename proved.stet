@@ -9,7 +9,8 @@ import ./src/path { Step, path_text, spelling }
 import ./src/replay
 import ./src/report { examples_of, had_field_at, is_mentioned_at, placements_of }
 import ./src/shape { Shape, satisfies }
-import ./src/usage { has_field, is_mentioned, is_unmentioned }
+import ./src/unseen { is_listed }
+import ./src/usage { has_field, is_mentioned, is_unmentioned, mentions }
 import ./src/value { Value }
 
 // Whether two replies differ only in fields, at any depth, that the shape doesn't name.
@@ -172,6 +173,37 @@ pub fn verify_any_provider(all: [Contract], endpoints: List<Text>?) -> Report {
     if (any value.parse returned reply { has_field(reply, path) })
         and not is_mentioned(path, examples) {
       result.unused.has(path_text(path))
+    }
+  }
+
+  // A field that a verified example mentions and no reply had never goes unreported.
+  claim every i, example in examples {
+    every path: List<Step> {
+      if result.outcomes[i].verdict is :verified
+          and path.last() is some(:field(_))
+          and mentions(example.reply, path)
+          and not (any value.parse returned reply { has_field(reply, path) }) {
+        is_listed(path, result.unseen)
+          and (result.outcomes[i].placement is :at(_) or is_listed(path, result.unseen_unplaced))
+      }
+    }
+  }
+
+  // At an endpoint, only the replies to the examples placed there can keep it from being reported.
+  claim every i, example in examples {
+    every path: List<Step> {
+      if result.outcomes[i].verdict is :verified
+          and result.outcomes[i].placement is :at(endpoint)
+          and path.last() is some(:field(_))
+          and mentions(example.reply, path)
+          and not had_field_at(
+            path,
+            endpoint,
+            result.outcomes,
+            replay.replay.calls.map(call => call.result?.reply),
+          ) {
+        result.unseen_at.get(endpoint) is some(fields) and is_listed(path, fields)
+      }
     }
   }
 

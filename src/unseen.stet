@@ -2,9 +2,10 @@
 // field was never tested, so it may have been renamed or misspelled.
 
 import ./contract { Example, ExampleId }
-import ./path { Step, path_text }
+import ./path { Step, path_text, spelling }
 import ./placement { Placement }
-import ./usage { Sightings }
+import ./shape { Shape }
+import ./usage { Sightings, mentions }
 
 // Each map has its fields in the order written, each with the first example that mentions it.
 pub data Unseen {
@@ -23,6 +24,10 @@ pub fn find(
 ) -> Unseen {
   require placements.size == examples.size, are_verified.size == examples.size
 
+  claim every i, example in examples {
+    if are_verified[i] { result.covers(example.reply, placements[i], seen, seen_at) }
+  }
+
   var found = Unseen {
     overall: Map(),
     at: Map.of(seen_at.keys(), endpoint => (copy endpoint, Map<Text, ExampleId>())),
@@ -30,6 +35,12 @@ pub fn find(
   }
 
   for i, example in examples {
+    invariant every done in 0..i {
+      if are_verified[done] {
+        found.covers(examples[done].reply, placements[done], seen, seen_at)
+      }
+    }
+
     if not are_verified[i] { continue }
 
     var paths = Set<List<Step>>()
@@ -45,12 +56,48 @@ pub fn find(
   found
 }
 
+// Whether what's unseen of one example is listed both for the whole service and where it's placed.
+spec fn Unseen.covers(
+  self,
+  shape: Shape,
+  placement: Placement,
+  seen: Sightings,
+  seen_at: Map<Text, Sightings>,
+) -> Bool {
+  has_all_unseen(@overall, shape, seen)
+    and if placement is :at(endpoint) {
+      @at.get(endpoint) is some(fields)
+        and seen_at.get(endpoint) is some(seen_there)
+        and has_all_unseen(fields, shape, seen_there)
+    } else {
+      has_all_unseen(@unplaced, shape, seen)
+    }
+}
+
+// Whether the map has each field that the shape mentions and that wasn't seen.
+spec fn has_all_unseen(fields: Map<Text, ExampleId>, shape: Shape, seen: Sightings) -> Bool {
+  every path: List<Step> {
+    if path.last() is some(:field(_)) and mentions(shape, path) and not seen.has(path) {
+      is_listed(path, fields)
+    }
+  }
+}
+
+pub spec fn is_listed(path: [Step], fields: Map<Text, ExampleId>) -> Bool {
+  any field, _ in fields { field.bytes == spelling(path) }
+}
+
 fn add_unseen(
   paths: Set<List<Step>>,
   example: ExampleId,
   seen: Sightings,
   edit fields: Map<Text, ExampleId>,
 ) {
+  claim every field, _ in old fields { fields.has(field) }
+  claim every path in paths {
+    if path.last() is some(:field(_)) and not seen.has(path) { is_listed(path, fields) }
+  }
+
   for path in paths {
     if path.last() is some(:field(_)) and not seen.has(path) {
       _ = fields.get_or_insert(path_text(path), example)
