@@ -211,7 +211,8 @@ The rules below are proved for a provider and a router that may answer or fail i
 Int as the provider's state. They don't rule out a panic. These jobs are only tested, in every run:
 - Reading contracts, requests and replies. That includes which replies can be read, which values
   and requests count as the same, and whether a value is null or of a given kind.
-- The report's text, including its count of skipped examples, and the words of every error.
+- The report's text, including its count of skipped examples, and that each mismatch is shown or
+  counted there. Also the words of every error, and the place that a refusal gives.
 - The order of outcomes, failures, fields and answers, and which example an unused or unseen field
   names.
 
@@ -236,6 +237,7 @@ Int as the provider's state. They don't rule out a panic. These jobs are only te
 | `who_relies_on` names just the examples that mention the field. | That two examples with the same caller and name are both given, by this or any other question. |
 | `who_would_break` names every example that the change could break, and none that doesn't mention the field. | That it leaves out one that mentions the field but wouldn't break. |
 | Both questions are answered for every field that a contract mentions, unless the new value can't be read. | That an unused field gets "nobody" and a misspelled one `UnknownField`, at an endpoint too. |
+| The three rules above also hold of a list's items that some example relies on, at an endpoint too. So nobody is left out whom new items or an emptied list could break. | That other items get "nobody" just where a contract or a reply has the list. |
 
 **Endpoints, in a full run**
 
@@ -261,11 +263,14 @@ Int as the provider's state. They don't rule out a panic. These jobs are only te
 
 The main tests are these:
 - tests/model.tests compares the whole package with a plain model, on replies two levels deep. It
-  has several callers, requests, conditions and endpoints, and fields that become values, lists or
-  objects. It also compares runs that choose callers with full ones.
+  has several callers, requests, conditions and endpoints, and fields and items that become
+  values, lists or objects. It also compares runs that choose callers with full ones.
+- tests/flooding.tests checks the text's mismatches on drawn tables, and tests/refusals.tests the
+  places of drawn mistakes in contracts.
 - tests/spelling.tests tries names and strings that differ only in case, spaces, a `$` or an accent.
 - tests/requests.tests checks what the provider is sent, and which requests count as the same.
 
 test/large.stet runs 20,000 examples, an object of 200,000 fields, a list of 200,000 items that two
-callers disagree about, 21,000 examples over 1,000 endpoints, and a choice of half of 50,000
-callers. Each takes about a second or less.
+callers disagree about, a field that's renamed in 2,000,000 rows, a repeat after 200,000 names, 21,000
+examples over 1,000 endpoints, and a choice of half of 50,000 callers. Each takes a few seconds or
+less.

@@ -68,6 +68,15 @@ fn renamed_field() -> Bool {
     and text.size < 50_000
 }
 
+fn late_repeat() -> Bool {
+  reply = numbered_fields(200_000).trim_suffix("}") + `, "f7": 7}`
+  _ = contract(0, example(0, "0", reply)) catch e {
+    return "{e}" == `"examples[0].reply.f7": is repeated in its object`
+  }
+
+  false
+}
+
 // Request i goes to endpoint i % 1,000, and the last 1,000 are unplaced. Each of those mentions
 // fields of its own, which mustn't be gathered again for each endpoint.
 fn many_endpoints() -> Bool {
@@ -91,6 +100,7 @@ fn many_endpoints() -> Bool {
   report.passed()
     and text.count("in the reply to") == 8_000
     and text.count("the router named no endpoint") == 1_000
+    and text.count("mentioned by") == 10_000
     and report.who_calls("e999").size == 1_020
     and report.who_relies_on_at("e999", "f4").size == 20
     and report.who_would_break_at("e999", "f9", :removed).size == 1_000
@@ -135,6 +145,7 @@ fn main() {
   check("a wide object", wide_object)
   check("a long list", long_list)
   check("a renamed field", renamed_field)
+  check("a late repeat", late_repeat)
   check("many endpoints", many_endpoints)
   check("many callers", many_callers)
 }
