@@ -32,15 +32,15 @@ None.
   refused.
 - A broken example has a mismatch for every place that's wrong. But if a list that's written out
   has the wrong length, that's its only mismatch, and its items aren't compared.
-- Only a report's text shortens mismatches. Printing one by itself, or a verdict's `problems()`, gives
-  each one whole. The 200 characters are code points of the value's JSON in its normal form, with
-  its quotes and escapes. An expected value and a contradiction are never shortened.
+- Only a report's text shortens mismatches. Printing one by itself, or a verdict's `problems()`,
+  gives each one whole. The 200 characters are code points of the value's JSON in its normal form,
+  with its quotes and escapes. An expected value and a contradiction are never shortened.
 - If a reply repeats a name, its last value counts. A contract that repeats one is refused, and so
   is one that gives two examples the same name.
 - A refusal's place has the names as the contract's file has them, joined by dots, with any markers
-  on the way. A repeat is the first in the file. Text that isn't JSON has no such place, and a syntax
-  error gives its byte. As in any `json.Error`, a name is cut after 100 bytes, a place of over about
-  250 bytes skips to its last name, and a control character is replaced or escaped.
+  on the way. A repeat is the first in the file. Text that isn't JSON has no such place, and a
+  syntax error gives its byte. As in any `json.Error`, a name is cut after 100 bytes, a place of
+  over about 250 bytes skips to its last name, and a control character is replaced or escaped.
 - Names and strings are compared character by character, so case, spaces and accents all count.
 - A contract is refused if it needs a field whose name has U+FFFD or half a surrogate pair in it.
   In a reply's names those are all read as U+FFFD, so they can't be told apart. It's also refused

@@ -101,8 +101,8 @@ Where one example's mismatches differ only in their list positions, the text sho
 and then a line such as `and 9,997 more at rows[].id`. It cuts a found value after 200 characters,
 and adds `...`. The verdict has every mismatch whole.
 
-An `unseen` field is optional, or is beneath an empty list or a null, so it doesn't fail the run. But
-nothing tested it, and it may have been renamed or misspelled. The text ends with them:
+An `unseen` field is optional, or is beneath an empty list or a null, so it doesn't fail the run.
+But nothing tested it, and it may have been renamed or misspelled. The text ends with them:
 
     Fields that no reply had:
       note, mentioned by billing "pays"
@@ -113,10 +113,11 @@ quoted, as in `["$ref"]`, unless it's made of ASCII letters, digits, `_` and `-`
 share their fields, so `lines[0].sku` isn't one. Asking about a field that no contract or reply has
 fails with `UnknownField`, so a typo isn't answered with "nobody".
 
-To ask about all of a list's items, end the path with `[]`, as in `tags[]`, or just `[]` if the whole
-reply is a list. An example relies on them if it needs a list there, other than an exactly empty one.
-A new value replaces every item, and `:removed` leaves the list empty. They're unknown unless a
-contract or a reply has a list there. Items aren't fields, so they're never `unused` or `unseen`.
+To ask about all of a list's items, end the path with `[]`, as in `tags[]`, or just `[]` if the
+whole reply is a list. An example relies on them if it needs a list there, other than an exactly
+empty one. A new value replaces every item, and `:removed` leaves the list empty. They're unknown
+unless a contract or a reply has a list there. Items aren't fields, so they're never `unused` or
+`unseen`.
 
 ## Endpoints
 
@@ -271,6 +272,6 @@ The main tests are these:
 - tests/requests.tests checks what the provider is sent, and which requests count as the same.
 
 test/large.stet runs 20,000 examples, an object of 200,000 fields, a list of 200,000 items that two
-callers disagree about, a field that's renamed in 2,000,000 rows, a repeat after 200,000 names, 21,000
-examples over 1,000 endpoints, and a choice of half of 50,000 callers. Each takes a few seconds or
-less.
+callers disagree about, a field that's renamed in 2,000,000 rows, a repeat after 200,000 names,
+21,000 examples over 1,000 endpoints, and a choice of half of 50,000 callers. Each takes a few
+seconds or less.
