@@ -206,6 +206,20 @@ Pass in everyone's contracts, since what a skipped example expects still counts:
 - A contradiction is still reported and still fails the run, even one between two skipped callers.
 - The router is still asked about it, so it counts at the same endpoints as in a full run.
 
+## Limits
+
+- There's no shape for an object that's keyed by ids. You can need `{"$kind": "object"}`, but the
+  fields inside it are then called unused, unless a caller names them.
+- With endpoints, the text leaves out an unused field that only unplaced examples' replies had. It's
+  still in `unused`.
+- If a reply repeats a name, its last value counts.
+- `450.0` is an integer, though some callers' decoders refuse it.
+- An empty reply isn't JSON, so a provider has to answer a delete with something such as `null`.
+- Each question goes through the examples again, so asking about every field of a very large service
+  is slow.
+- The control characters U+007F to U+009F, and U+2028, reach the text unescaped in quoted names and
+  values.
+
 ## What's proved, and what's tested
 
 The rules below are proved for a provider and a router that may answer or fail in any way, with an
