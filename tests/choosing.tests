@@ -1,40 +1,23 @@
 // Runs that choose some of the callers, and skip the others' examples.
 
-import contracts { Contract, ExampleId, Report, UnknownCaller, UnknownField }
-import json
-import ./helpers { contract, lookalikes }
-
-fn example(name: Str, to: Str, reply: Str, given: Str = "default") -> Text {
-  `{"name": "`
-    + name
-    + `", "given": "`
-    + given
-    + `", "request": {"to": "`
-    + to
-    + `"}, "reply": `
-    + reply
-    + "}"
+import contracts { Contract, Report, UnknownCaller, UnknownField }
+import ./helpers {
+  contract, contract_at, contract_of, example, lookalikes, names, request_to, route, set_up,
 }
 
-fn contract_of(caller: Str, examples: [Text]) -> Contract {
-  Contract.parse("\{\"caller\": \"{caller}\", \"examples\": [{examples.join(",")}]}")
-}
-
-fn shows(name: Str) -> Text { example(name, "orders", `{"id": 7}`, "refunded") }
+fn shows(name: Str) -> Text { example(`{"id": 7}`, "refunded", request_to("orders"), name) }
 
 fn three_contracts(mobile: [Text] = [shows("shows")]) -> List<Contract> {
   [
-    contract_of("billing", [example("pays", "orders", `{"id": 7, "cents": {"$kind": "integer"}}`)]),
+    contract_at("orders", "billing", "pays", `{"id": 7, "cents": {"$kind": "integer"}}`),
     contract_of("mobile", mobile),
-    contract_of("billing", [example("bills", "users", `{"name": {"$kind": "string"}}`)]),
+    contract_at("users", "billing", "bills", `{"name": {"$kind": "string"}}`),
   ]
 }
 
-fn with_audit(to: Str, reply: Str) -> List<Contract> {
-  three_contracts() + [contract_of("audit", [example("scans", to, reply)])]
+fn with_audit(endpoint: Str, reply: Str) -> List<Contract> {
+  three_contracts() + [contract_at(endpoint, "audit", "scans", reply)]
 }
-
-fn set_up(condition: Str) -> Int? { ["default"].find(condition) }
 
 fn respond(edit _state: Int, request: Str) -> Text {
   if request == `{"to":"orders"}` { `{"id":7,"cents":450,"fax":null}` } else { `{"name":"Ann"}` }
@@ -61,8 +44,6 @@ fn Asked.verify(edit self, all: [Contract], callers: [Text]) -> Report {
 fn verify(all: [Contract], callers: [Text]) -> Report {
   contracts.verify_callers(all, callers, set_up, respond)
 }
-
-fn names(examples: [ExampleId]) -> List<Text> { examples.map(each => "{each}") }
 
 test "only the chosen caller's examples are run, from all of its contracts" {
   var asked = Asked {}
@@ -158,8 +139,6 @@ test "a contradiction is reported whoever was chosen" {
   expect names(report.contradictions[0].conflicts[0].expectations.map(side => side.example))
     == [`billing "pays"`, `audit "scans"`]
 }
-
-fn route(request: Str) -> Text? { Text(json.parse(request).at("to").text()) }
 
 fn verify_at(all: [Contract], callers: [Text], endpoints: [Text] = ["orders", "users"]) -> Report {
   contracts.verify_callers_with_endpoints(all, callers, endpoints, route, set_up, respond)

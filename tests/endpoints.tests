@@ -2,27 +2,17 @@
 
 import contracts { Contract, ExampleId, Report, UnknownEndpoint, UnknownField }
 import json
-
-fn example(caller: Str, name: Str, to: Str, reply: Str, given: Str = "default") -> Contract {
-  Contract.parse("""
-    \{"caller": "{caller}", "examples": [
-      \{"name": "{name}", "given": "{given}", "request": \{"to": "{to}"}, "reply": {reply}}
-    ]}
-    """)
-}
+import ./helpers { Trouble, contract_at, names, route, set_up }
 
 const endpoints: List<Text> = ["orders", "users", "health"]
 const any_name = `{"name": {"$kind": "string"}}`
 
 fn billing_and_mailer() -> List<Contract> {
   [
-    example("billing", "pays", "orders", `{"id": 7, "status": "paid"}`),
-    example("mailer", "greets", "users", any_name),
+    contract_at("orders", "billing", "pays", `{"id": 7, "status": "paid"}`),
+    contract_at("users", "mailer", "greets", any_name),
   ]
 }
-
-fn route(request: Str) -> Text? { Text(json.parse(request).at("to").text()) }
-fn set_up(condition: Str) -> Int? { ["default"].find(condition) }
 
 fn respond(edit _state: Int, request: Str) -> Text {
   match request {
@@ -36,22 +26,16 @@ fn verify_with(more: [Contract], listed: [Text] = endpoints) -> Report {
   contracts.verify_endpoints(billing_and_mailer() + more, listed, route, set_up, respond)
 }
 
-data Lost {}
-
-Lost is Shown {
-  fn text(self) -> Text { "the route is gone" }
-}
-
 // The ways that a router can leave a request unplaced.
 type Miss = unlisted | no_route | fail_on_it
 
 fn verify_with_audit(miss: Miss) -> Report {
   contracts.verify_endpoints(
-    billing_and_mailer() + [example("audit", "scans", "old", any_name)],
+    billing_and_mailer() + [contract_at("old", "audit", "scans", any_name)],
     endpoints,
     request => match (request, miss) {
       (`{"to":"old"}`, :no_route) => none
-      (`{"to":"old"}`, :fail_on_it) => fail Lost {}
+      (`{"to":"old"}`, :fail_on_it) => fail Trouble { reason: "the route is gone" }
       else => route(request)
     },
     set_up,
@@ -60,10 +44,10 @@ fn verify_with_audit(miss: Miss) -> Report {
 }
 
 fn support() -> Contract {
-  example("support", "looks up", "users", `{"status": "active"}`, "unheard of")
+  contract_at("users", "support", "looks up", `{"status": "active"}`, "unheard of")
 }
 
-fn billing_again() -> Contract { example("billing", "pays", "users", `{"id": 3}`) }
+fn billing_again() -> Contract { contract_at("users", "billing", "pays", `{"id": 3}`) }
 
 // Has a line for each endpoint, with its unused fields.
 fn unused(report: Report) -> List<Text> {
@@ -90,7 +74,7 @@ test "an example that couldn't be run still counts at its endpoint, and only the
   report = verify_with([support()])
   expect not report.passed()
   expect unused(report) == ["orders: name", "users: id", "health: "]
-  expect verify_with([example("probe", "pings", "health", "1", "unheard of")]).unused_endpoints
+  expect verify_with([contract_at("health", "probe", "pings", "1", "unheard of")]).unused_endpoints
     == []
 }
 
@@ -100,8 +84,8 @@ test "examples with the same caller and name each count at their own endpoint" {
 
 test "a field beneath another is used only at the endpoint where it's mentioned" {
   all = [
-    example("billing", "pays", "orders", `{"lines": {"$each": {"sku": "a"}}}`),
-    example("mailer", "greets", "users", "\{}"),
+    contract_at("orders", "billing", "pays", `{"lines": {"$each": {"sku": "a"}}}`),
+    contract_at("users", "mailer", "greets", "\{}"),
   ]
 
   reply = `{"lines":[{"sku":"a","qty":1}]}`
@@ -128,16 +112,14 @@ test "with no examples nobody calls any endpoint" {
   expect not report.passed() and report.unused_endpoints == endpoints
 }
 
-fn names(examples: [ExampleId]) -> Text { examples.map(each => "{each}").join(", ") }
-
 test "a question at an endpoint is about just the examples there" {
   report = verify_with([])
-  expect names(report.who_would_break_at("orders", "status", :removed)) == `billing "pays"`
-  expect names(report.who_relies_on_at("orders", "status")) == `billing "pays"`
+  expect names(report.who_would_break_at("orders", "status", :removed)) == [`billing "pays"`]
+  expect names(report.who_relies_on_at("orders", "status")) == [`billing "pays"`]
   expect report.who_would_break_at("orders", "status", :becomes(`"paid"`)) == []
   expect report.who_would_break_at("users", "status", :removed) == []
   expect report.who_relies_on_at("users", "status") == []
-  expect names(report.who_calls("users")) == `mailer "greets"`
+  expect names(report.who_calls("users")) == [`mailer "greets"`]
   expect report.who_calls("health") == []
 }
 
@@ -170,8 +152,8 @@ test "an endpoint that isn't listed fails with its own error, before anything el
 test "an unplaced example is in the answers at every endpoint" {
   report = verify_with_audit(each(Miss.all))
   expect endpoints.map(endpoint => names(report.who_would_break_at(endpoint, "name", :removed)))
-    == [`audit "scans"`, `mailer "greets", audit "scans"`, `audit "scans"`]
-  expect names(report.who_calls("health")) == `audit "scans"`
+    == [[`audit "scans"`], [`mailer "greets"`, `audit "scans"`], [`audit "scans"`]]
+  expect names(report.who_calls("health")) == [`audit "scans"`]
   expect report.who_relies_on("fax") == []
   for endpoint in endpoints {
     expect report.who_relies_on_at(endpoint, "fax") fails UnknownField { .. }
@@ -182,15 +164,15 @@ test "an unplaced example is in the answers at every endpoint" {
 test "an example that couldn't be run is in the answers at its endpoint" {
   report = verify_with([support()])
   expect names(report.who_would_break_at("users", "status", :becomes(`"gone"`)))
-    == `support "looks up"`
-  expect names(report.who_calls("users")) == `mailer "greets", support "looks up"`
+    == [`support "looks up"`]
+  expect names(report.who_calls("users")) == [`mailer "greets"`, `support "looks up"`]
 }
 
 test "examples with the same caller and name are each named at their own endpoint" {
   report = verify_with([billing_again()])
-  expect names(report.who_would_break_at("orders", "id", :removed)) == `billing "pays"`
-  expect names(report.who_would_break_at("users", "id", :removed)) == `billing "pays"`
-  expect names(report.who_would_break("id", :removed)) == `billing "pays", billing "pays"`
+  expect names(report.who_would_break_at("orders", "id", :removed)) == [`billing "pays"`]
+  expect names(report.who_would_break_at("users", "id", :removed)) == [`billing "pays"`]
+  expect names(report.who_would_break("id", :removed)) == [`billing "pays"`, `billing "pays"`]
 }
 
 test "the text has each endpoint's unused fields, and the endpoints that nobody calls" {
@@ -248,7 +230,7 @@ test "a failure's heading ends with its endpoint, and the sections are in the li
 }
 
 test "an empty list of endpoints still replaces the section on unused fields" {
-  expect "{verify_with([example("audit", "scans", "old", `{"id": 1}`)], [])}" == """
+  expect "{verify_with([contract_at("old", "audit", "scans", `{"id": 1}`)], [])}" == """
     Failed: 2 of 3 examples verified.
 
     Failures for audit:
@@ -263,7 +245,7 @@ test "an empty list of endpoints still replaces the section on unused fields" {
 }
 
 test "a field that's unknown at an endpoint is said to be unknown there, and not everywhere" {
-  report = verify_with([example("mobile", "shows", "users", `{"age": {"$kind": "integer"}}`)])
+  report = verify_with([contract_at("users", "mobile", "shows", `{"age": {"$kind": "integer"}}`)])
   var messages = List<Text>()
   _ = report.who_relies_on_at("orders", "age") catch e { messages.push("{e}") }
   _ = report.who_would_break_at("orders", "age", :removed) catch e { messages.push("{e}") }

@@ -1,31 +1,69 @@
-import contracts { Contract, Report }
+// What the test files share: ways to write contracts, parts of providers, and awkward names.
+
+import contracts { Contract, ExampleId, Report }
 import json
 
-// A contract with one example, which is named "it".
+// One example's JSON. `reply` and `request` are JSON too, and are left just as they're written.
+pub fn example(
+  reply: Str,
+  given: Str = "default",
+  request: Str = "null",
+  name: Str = "it",
+) -> Text {
+  "\{\"name\": {json.quote(name)}, \"given\": {json.quote(given)}, "
+    + "\"request\": {request}, \"reply\": {reply}}"
+}
+
+pub fn contract_json(caller: Str, examples: [Text]) -> Text {
+  "\{\"caller\": {json.quote(caller)}, \"examples\": [{examples.join(", ")}]}"
+}
+
+pub fn contract_of(caller: Str, examples: [Text]) -> Contract {
+  Contract.parse(contract_json(caller, examples))
+}
+
+// A contract with one example.
 pub fn contract(
   caller: Str,
   reply: Str,
   given: Str = "default",
   request: Str = "null",
+  name: Str = "it",
 ) -> Contract {
-  example = `{"name": "it", "given": `
-    + json.quote(given)
-    + `, "request": `
-    + request
-    + `, "reply": `
-    + reply
-    + "}"
-  Contract.parse(`{"caller": ` + json.quote(caller) + `, "examples": [` + example + "]}")
+  contract_of(caller, [example(reply, given, request, name)])
 }
 
-// Verifies a provider that always gives one reply, and knows only the default condition.
-pub fn verify_reply(all: [Contract], reply: Str) -> Report {
-  contracts.verify(
-    all,
-    condition => if condition == "default" { some(0) } else { none },
-    (edit _, _) => reply,
-  )
+// A contract with one example, whose request `route` sends to the endpoint.
+pub fn contract_at(
+  endpoint: Str,
+  caller: Str,
+  name: Str,
+  reply: Str,
+  given: Str = "default",
+) -> Contract {
+  contract(caller, reply, given, request_to(endpoint), name)
 }
+
+pub fn request_to(endpoint: Str) -> Text { "\{\"to\": {json.quote(endpoint)}}" }
+
+pub fn route(request: Str) -> Text? { Text(json.parse(request).at("to").text()) }
+
+// It knows only the default condition.
+pub fn set_up(condition: Str) -> Int? { ["default"].find(condition) }
+
+// What a provider or a router fails with.
+pub data Trouble { reason: Text }
+
+pub Trouble is Shown {
+  fn text(self) -> Text { @reason }
+}
+
+// Verifies a provider that always gives one reply.
+pub fn verify_reply(all: [Contract], reply: Str) -> Report {
+  contracts.verify(all, set_up, (edit _, _) => reply)
+}
+
+pub fn names(examples: [ExampleId]) -> List<Text> { examples.map(each => "{each}") }
 
 // Texts that a careless reader might take for each other, by ignoring case, spaces, a $ or accents.
 pub const lookalikes: List<Text> = [

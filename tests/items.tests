@@ -1,7 +1,7 @@
 // Questions about all the items of a list, by a path that ends in [].
 
 import contracts { Change, Contract, ExampleId, Report, UnknownField }
-import ./helpers { contract, verify_reply }
+import ./helpers { contract, contract_at, route, set_up, verify_reply }
 
 fn callers(examples: [ExampleId]) -> Text { examples.map(example => example.caller).join(" ") }
 
@@ -49,19 +49,12 @@ test "needing any list relies on its items, but needing an empty one doesn't" {
   expect report.who_would_break(each("any[]", "none[]"), each(Change.removed, :becomes("1"))) == []
 }
 
-// Each example's request is its endpoint's name, in quotes.
 fn verify_routed(all: [Contract], reply: Str) -> Report {
-  contracts.verify_endpoints(
-    all,
-    ["tags", "health"],
-    request => Text(request.trim_chars(`"`)),
-    _ => some(0),
-    (edit _, _) => reply,
-  )
+  contracts.verify_endpoints(all, ["tags", "health"], route, set_up, (edit _, _) => reply)
 }
 
 test "the whole reply's items are [], at an endpoint too" {
-  report = verify_routed([contract("a", needs_strings, request: `"tags"`)], `["p"]`)
+  report = verify_routed([contract_at("tags", "a", "it", needs_strings)], `["p"]`)
   expect callers(report.who_relies_on("[]")) == "a"
   expect callers(report.who_would_break("[]", :becomes("null"))) == "a"
   expect report.who_would_break("[]", :removed) == []
@@ -72,7 +65,8 @@ test "the whole reply's items are [], at an endpoint too" {
 }
 
 test "an unplaced example's empty list is known at every endpoint, but its reply's at none" {
-  report = verify_routed([contract("a", `{"none": []}`)], `{"none": [], "ids": [1]}`)
+  report =
+    verify_routed([contract_at("old", "a", "it", `{"none": []}`)], `{"none": [], "ids": [1]}`)
   expect report.who_relies_on_at("health", "none[]") == []
   expect report.who_relies_on("ids[]") == []
   expect report.who_relies_on_at("health", "ids[]") fails UnknownField { .. }

@@ -3,7 +3,7 @@
 
 import contracts { Change, Contract, ExampleId, Outcome, Report, UnknownEndpoint, UnknownField }
 import json
-import ./helpers { contract, verify_reply }
+import ./helpers { Trouble, contract, verify_reply }
 
 table Atom | json: Str | kinds: Str {
   null     | "null"    | "any"
@@ -299,19 +299,17 @@ fn contracts_of(exchanges: [Exchange], levels: [Level; 2]) -> List<Contract> {
   })
 }
 
-data Outage {}
-
-Outage is Shown {
-  fn text(self) -> Text { "the database is down" }
-}
-
 // `replies` has a row for each condition that can be set up, and a column for each meaning.
 fn verify_table(all: [Contract], replies: [List<Doc>]) -> Report {
   contracts.verify(all, row_for, (edit row, request) => reply_in(replies[row], request))
 }
 
 fn row_for(given: Str) -> Int? {
-  if given == "down" { fail Outage {} } else { ["paid", "unpaid"].find(given) }
+  if given == "down" {
+    fail Trouble { reason: "it's down" }
+  } else {
+    ["paid", "unpaid"].find(given)
+  }
 }
 
 fn reply_in(row: [Doc], request: Str) -> Text {
@@ -417,7 +415,7 @@ fn Call.counts_at(self, endpoint: Str, listed: [Text]) -> Bool {
 fn next_route(calls: [Call], edit asked: Int) -> Text? {
   route = calls[asked].route
   asked += 1
-  if route is :failure { fail Outage {} }
+  if route is :failure { fail Trouble { reason: "it's down" } }
   route.endpoint.map(name => Text(name))
 }
 

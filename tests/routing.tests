@@ -1,14 +1,8 @@
 import contracts { Contract, ExampleId, Outcome, Placement, Report }
-import ./helpers { contract, lookalikes, verify_reply }
+import ./helpers { Trouble, contract, lookalikes, set_up, verify_reply }
 
 fn placements(report: Report) -> List<Placement> {
   report.outcomes.map(outcome => outcome.placement)
-}
-
-data Lost {}
-
-Lost is Shown {
-  fn text(self) -> Text { "the routes aren't loaded" }
 }
 
 test "each outcome has its endpoint or the reason for none, and the run still passes" {
@@ -19,7 +13,7 @@ test "each outcome has its endpoint or the reason for none, and the run still pa
     request => match request {
       "1" => "users"
       "2" => none
-      "3" => fail Lost {}
+      "3" => fail Trouble { reason: "the routes aren't loaded" }
       else => "old"
     },
     _ => some(0),
@@ -44,7 +38,7 @@ test "the router is asked once for each example, with the request as the provide
       routed.push(body)
       "{routed.size}"
     },
-    given => if given == "down" { fail Lost {} } else { ["default"].find(given) },
+    given => if given == "down" { fail Trouble { reason: "it's down" } } else { set_up(given) },
     (edit _, body) => {
       sent.push(body)
       "1"
@@ -73,7 +67,7 @@ test "endpoints' names are compared exactly" {
     == [:unlisted(name)]
 }
 
-test "an outcome without endpoints is written as it always was" {
+test "without endpoints, an outcome has the default placement" {
   expect verify_reply([contract("a", "1")], "1").outcomes
     == [Outcome { example: ExampleId { caller: "a", name: "it" }, verdict: :verified }]
 }

@@ -2,7 +2,7 @@
 
 import contracts { Contract, ExampleId }
 import json
-import ./helpers { contract, lookalikes, verify_reply }
+import ./helpers { contract, contract_of, example, lookalikes, verify_reply }
 
 fn object_with(name: Str, member: Str) -> Text { "\{{json.quote(name)}: {member}}" }
 
@@ -71,13 +71,8 @@ test "similar names don't contradict each other, and similar strings do" {
 
 test "callers and examples with similar names are kept apart" {
   names = lookalikes.filter(name => not name.is_empty())
-  examples = names.map(name => `{"request": 1, "reply": 1, "name": ` + json.quote(name) + "}")
-  all = names.map(
-    caller => Contract.parse(
-      `{"caller": ` + json.quote(caller) + `, "examples": [` + examples.join(",") + "]}"
-    )
-  )
-
+  examples = names.map(name => example("1", name: name))
+  all = names.map(caller => contract_of(caller, examples))
   failures = verify_reply(all, "2").failures_by_caller()
   expect failures.keys() == names
   for caller, outcomes in failures {

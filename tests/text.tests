@@ -1,6 +1,6 @@
-import contracts { Contract, Report }
+import contracts { Report }
 import json
-import ./helpers { contract, verify_reply }
+import ./helpers { Trouble, contract, verify_reply }
 
 test "a clean report is one line" {
   expect "{verify_reply([contract("billing", "1")], "1")}" == "Passed: 1 of 1 example verified."
@@ -28,22 +28,17 @@ test "a report has failures by caller, contradictions and unused fields" {
     """
 }
 
-data Outage {}
-
-Outage is Shown {
-  fn text(self) -> Text { "the database is down" }
-}
-
 test "a report says why an example got no reply to compare" {
+  outage = Trouble { reason: "the database is down" }
   all = ["new", "down", "crashes", "garbled"].map(given => contract("billing", "1", given))
   report = contracts.verify(
     all,
     condition => match condition {
       "new" => none
-      "down" => fail Outage {}
+      "down" => fail outage
       else => some(condition == "crashes")
     },
-    (edit crashes, _) => if crashes { fail Outage {} } else { "<html>" },
+    (edit crashes, _) => if crashes { fail outage } else { "<html>" },
   )
 
   expect report.outcomes.flat_map(outcome => outcome.verdict.problems()) == [
@@ -65,39 +60,25 @@ test "a caller's name can't make a failed report say that it passed" {
   expect not "{report}".lines().any(line => line.starts_with("Passed"))
 }
 
-data Complaint { reason: Text }
-
-Complaint is Shown {
-  fn text(self) -> Text { @reason }
-}
-
 // Returns a report with a line of every kind, which has `words` wherever it quotes anyone.
 fn report_quoting(words: Str) -> Report {
   quoted = json.quote(words)
-  examples = [("up", "1"), ("up", "2"), ("new", "1"), ("down", "1"), ("crashes", "1")].map(
-    ((given, end)) => `{"name": <>, "given": `
-      + json.quote("{given} {words}")
-      + `, "request": [<>], `
-      + `"reply": {<>: `
-      + json.quote("{words} {end}")
-      + "}}"
-  )
-
-  all = examples.map(
-    example => Contract.parse(
-      (`{"caller": <>, "examples": [` + example + "]}").replace("<>", quoted)
-    )
+  all = [("up", "1"), ("up", "2"), ("new", "1"), ("down", "1"), ("crashes", "1")].map(
+    ((given, end)) => {
+      reply = "\{{quoted}: {json.quote("{words} {end}")}}"
+      contract(words, reply, "{given} {words}", "[{quoted}]", words)
+    }
   )
 
   contracts.verify(
     all,
     condition => match condition.cut(' ').0 {
       "new" => none
-      "down" => fail Complaint { reason: words }
+      "down" => fail Trouble { reason: words }
       given => some(given == "crashes")
     },
     (edit crashes, _) => {
-      if crashes { fail Complaint { reason: words } }
+      if crashes { fail Trouble { reason: words } }
       "\{{quoted}: {quoted}, {json.quote("extra {words}")}: 1}"
     },
   )
@@ -121,11 +102,7 @@ fn endpoints_quoting(words: Str) -> Text {
     count => contracts.verify_endpoints(
       List.filled_by(count, i => contract("billing", "1", request: "{i}")) + [hopeful],
       ["{words} 0", "{words} idle"],
-      request => if request == "2" {
-        fail Complaint { reason: words }
-      } else {
-        "{words} {request}"
-      },
+      request => if request == "2" { fail Trouble { reason: words } } else { "{words} {request}" },
       _ => some(0),
       (edit _, _) => `{"fax": 1}`,
     )

@@ -1,26 +1,18 @@
 // Fields that a verified example mentions, and that no reply had.
 
 import contracts { Contract, ExampleId, Report }
-import json
-import ./helpers { contract, verify_reply }
+import ./helpers { contract, contract_at, route, set_up, verify_reply }
 
 fn billing() -> Contract {
-  Contract.parse(
-    `{"caller": "billing", "examples": [{"name": "pays", "request": {"to": "orders"}, "reply": {`
-      + `"id": 7, "note": {"$optional": {"$kind": "string"}}, `
-      + `"lines": {"$each": {"skew": {"$kind": "string"}}}}}]}`
-  )
+  reply = `{"id": 7, "note": {"$optional": {"$kind": "string"}}, `
+    + `"lines": {"$each": {"skew": {"$kind": "string"}}}}`
+  contract_at("orders", "billing", "pays", reply)
 }
 
 fn mobile() -> Contract {
-  Contract.parse(
-    `{"caller": "mobile", "examples": [{"name": "shows", "request": {"to": "users"}, "reply": {`
-      + `"note": {"$kind": "string"}, "age": {"$kind": "integer"}}}]}`
-  )
+  reply = `{"note": {"$kind": "string"}, "age": {"$kind": "integer"}}`
+  contract_at("users", "mobile", "shows", reply)
 }
-
-fn route(request: Str) -> Text? { Text(json.parse(request).at("to").text()) }
-fn set_up(_condition: Str) -> Int? { 0 }
 
 fn respond(edit _state: Int, request: Str) -> Text {
   if request == `{"to":"orders"}` { `{"id":7,"notes":"hi","lines":[]}` } else { `{"note":"x"}` }
@@ -98,7 +90,7 @@ test "examples with the same caller and name are each judged by their own verdic
 }
 
 test "the data has the fields for the whole service, for each endpoint and for unplaced examples" {
-  audit = contract("audit", `{"lines": {"$optional": [{"skew": 1}]}}`, request: `{"to": "old"}`)
+  audit = contract_at("old", "audit", "it", `{"lines": {"$optional": [{"skew": 1}]}}`)
   endpoints: List<Text> = ["users", "orders"]
   report = contracts.verify_endpoints([billing(), audit], endpoints, route, set_up, respond)
   pays = ExampleId { caller: "billing", name: "pays" }

@@ -2,7 +2,7 @@ import contracts { Report, Verdict }
 import json
 import sim
 import tasks
-import ./helpers { contract, verify_reply }
+import ./helpers { Trouble, contract, verify_reply }
 
 fn verdicts(report: Report) -> List<Verdict> { report.outcomes.map(outcome => outcome.verdict) }
 
@@ -33,12 +33,6 @@ test "an extra field breaks nobody, whatever it holds" {
     .passed()
 }
 
-type Trouble = database_down | crashed
-
-Trouble is Shown {
-  fn text(self) -> Text { @name }
-}
-
 test "an example whose condition can't be set up is never sent or verified" {
   // These would accept any reply at all.
   all = ["unheard of", "down", "fine"].map(given => contract("billing", `{"$kind": "any"}`, given))
@@ -46,7 +40,7 @@ test "an example whose condition can't be set up is never sent or verified" {
   report = contracts.verify(
     all,
     condition => match condition {
-      "down" => fail Trouble.database_down
+      "down" => fail Trouble { reason: "database_down" }
       "fine" => some(Text(condition))
       else => none
     },
@@ -68,7 +62,7 @@ test "a provider that fails, or doesn't reply in JSON, fails only that example" 
     all,
     _ => some(0),
     (edit _, request) => match request {
-      "1" => fail Trouble.crashed
+      "1" => fail Trouble { reason: "crashed" }
       "2" => "<html>"
       else => "\{}"
     },
@@ -92,7 +86,7 @@ test "each example starts from a state of its own" {
 }
 
 fn echo_number(edit started: Moment, request: Str) -> Text {
-  if Clock.now() < started { fail Trouble.crashed }
+  if Clock.now() < started { fail Trouble { reason: "crashed" } }
   "{json.parse(request).at("n").int()}"
 }
 
