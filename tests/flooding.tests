@@ -121,3 +121,23 @@ test "any found value is shown up to its 200th character, however many bytes eac
   expect problem_lines(verify_reply([contract("a", "null")], value))
     == ["the reply: expected null, but found {shown}"]
 }
+
+test "a list's mismatches are shortened, but a contradiction about it has every place" {
+  all = [contract("a", "[1,2,3,4,5]", name: "x"), contract("b", `{"$each":0}`, name: "x")]
+  lines = problem_lines(verify_reply(all, "[0,0,0,0,0]"))
+  expect lines[..4] == [
+    "[0]: expected 1, but found 0",
+    "[1]: expected 2, but found 0",
+    "[2]: expected 3, but found 0",
+    "and 2 more at []",
+  ]
+
+  expect lines[4..]
+    == [0, 1, 2, 3, 4].flat_map(i => ["[{i}]", "  a \"x\" expects {i + 1}", "  b \"x\" expects 0"])
+}
+
+test "an expected value is never cut" {
+  expected = "\"{"p".repeat(300)}\""
+  expect problem_lines(verify_reply([contract("a", expected)], "\"{"q".repeat(300)}\""))
+    == ["the reply: expected {expected}, but found \"{"q".repeat(199)}..."]
+}

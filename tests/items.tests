@@ -71,3 +71,18 @@ test "an unplaced example's empty list is known at every endpoint, but its reply
   expect report.who_relies_on("ids[]") == []
   expect report.who_relies_on_at("health", "ids[]") fails UnknownField { .. }
 }
+
+test "a list of empty lists relies on the outer items, and not on the inner ones" {
+  all = [
+    contract("a", `{"grid":{"$each":[]}}`, request: "1"),
+    contract("b", `{"grid":{"$each":{"$each":{"$kind":"integer"}}}}`, request: "2"),
+  ]
+
+  report = verify_reply(all, `{"grid":[]}`)
+  expect callers(report.who_relies_on("grid[]")) == "a b"
+  expect callers(report.who_would_break("grid[]", :becomes("[1]"))) == "a"
+  expect callers(report.who_relies_on("grid[][]")) == "b"
+  expect callers(report.who_would_break("grid[][]", :becomes(`"p"`))) == "b"
+  expect report.who_would_break("grid[][]", :removed) == []
+  expect report.who_relies_on("grid[][][]") fails UnknownField { .. }
+}

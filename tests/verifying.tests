@@ -1,4 +1,4 @@
-import contracts { Report, Verdict }
+import contracts { Report, UnknownField, Verdict }
 import json
 import sim
 import tasks
@@ -150,4 +150,19 @@ test "a reply that's nearly JSON isn't verified, even where nobody looks" {
     "\{\"x\": {deep}}",
   )
   expect verdicts(verify_reply([contract("a", "\{}")], reply)) is [:not_json(_)]
+}
+
+test "only the last value of a repeated name counts, and 450.0 is an integer" {
+  all = [contract("a", `{"id":{"$kind":"integer"}}`)]
+  report = verify_reply(all, `{"id":{"tags":[1]},"id":450.0}`)
+  expect report.passed() and report.unused.is_empty()
+  expect report.who_relies_on(each("id.tags", "id.tags[]")) fails UnknownField { .. }
+}
+
+test "an empty reply isn't JSON, even to an example that needs any value" {
+  all = [contract("a", `{"$kind":"any"}`)]
+  report = verify_reply(all, "")
+  expect verdicts(report) is [:not_json(_)]
+  expect "{report}".lines().last() == "    the reply must be JSON, but is empty"
+  expect verify_reply(all, "null").passed()
 }
