@@ -67,58 +67,66 @@ fn accepts(want: Want, doc: Doc) -> Bool {
   }
 }
 
-// Paths here begin with a dot, as in .a[].b.
-fn Doc.fields(self, at: Str) -> List<Text> {
+// Paths are written as a report writes them, as in a[].b. The whole reply's is empty.
+fn field_in(at: Str, name: Str) -> Text {
+  if at.is_empty() { name } else { "{at}.{name}" }
+}
+
+fn Doc.fields(self, at: Str = "") -> List<Text> {
   match self {
     :atom(_) => []
     :list(items) => items.flat_map(item => item.fields("{at}[]"))
-    :object(members) =>
-      members.flat_map(((name, member)) => member.fields("{at}.{name}") + ["{at}.{name}"])
+    :object(members) => members.flat_map(((name, member)) => {
+      path = field_in(at, name)
+      member.fields(path) + [path]
+    })
   }
 }
 
-fn Want.fields(self, at: Str) -> List<Text> {
+fn Want.fields(self, at: Str = "") -> List<Text> {
   match self {
     :atom(_) | :kind(_) => []
     :nullable(inner) => inner.fields(at)
     :list(wants) => wants.flat_map(want => want.fields("{at}[]"))
     :each(inner, _) => inner.fields("{at}[]")
-    :object(fields) =>
-      fields.flat_map(field => ["{at}.{field.name}"] + field.want.fields("{at}.{field.name}"))
+    :object(fields) => fields.flat_map(field => {
+      path = field_in(at, field.name)
+      [copy path] + field.want.fields(path)
+    })
   }
 }
 
-// The path of the items of each list, as in .a[].
-fn Doc.lists(self, at: Str) -> List<Text> {
+// The path of the items of each list, as in a[].
+fn Doc.lists(self, at: Str = "") -> List<Text> {
   match self {
     :atom(_) => []
     :list(items) => ["{at}[]"] + items.flat_map(item => item.lists("{at}[]"))
-    :object(members) => members.flat_map(((name, member)) => member.lists("{at}.{name}"))
+    :object(members) => members.flat_map(((name, member)) => member.lists(field_in(at, name)))
   }
 }
 
 // The same for each list that's wanted, with whether it has to be empty.
-fn Want.lists(self, at: Str) -> List<(Text, Bool)> {
+fn Want.lists(self, at: Str = "") -> List<(Text, Bool)> {
   match self {
     :atom(_) | :kind(_) => []
     :nullable(inner) => inner.lists(at)
     :list(wants) => [("{at}[]", wants.is_empty())] + wants.flat_map(want => want.lists("{at}[]"))
     :each(inner, _) => [("{at}[]", false)] + inner.lists("{at}[]")
-    :object(fields) => fields.flat_map(field => field.want.lists("{at}.{field.name}"))
+    :object(fields) => fields.flat_map(field => field.want.lists(field_in(at, field.name)))
   }
 }
 
 // Replaces a field or a list's items wherever they occur, or removes them if `replacement` is none.
-fn Doc.changed(self, at: Str, field: Str, replacement: Doc?) -> Doc {
+fn Doc.changed(self, field: Str, replacement: Doc?, at: Str = "") -> Doc {
   match self {
     :atom(_) => self
     :list(items) if field == "{at}[]" => :list(items.filter_map(_ => replacement))
-    :list(items) => :list(items.map(item => item.changed("{at}[]", field, replacement)))
+    :list(items) => :list(items.map(item => item.changed(field, replacement, "{at}[]")))
     :object(members) => :object(members.filter_map(((name, member)) => {
-      path = "{at}.{name}"
+      path = field_in(at, name)
       (
         copy name,
-        if path == field { try replacement } else { member.changed(path, field, replacement) },
+        if path == field { try replacement } else { member.changed(field, replacement, path) },
       )
     }))
   }
@@ -212,9 +220,9 @@ test "verdicts and unused fields agree with the model" (
   expect report.outcomes.map(outcome => outcome.verdict is :verified)
     == wants.map(want => accepts(want, reply))
 
-  mentioned = wants.flat_map(want => want.fields(""))
-  unused = reply.fields("").filter(field => not mentioned.any(each => each.starts_with(field)))
-  expect Set.of(report.unused.keys()) == Set.of(unused.map(field => Text(field.trim_prefix("."))))
+  mentioned = wants.flat_map(want => want.fields())
+  unused = reply.fields().filter(field => not mentioned.any(each => each.starts_with(field)))
+  expect Set.of(report.unused.keys()) == Set.of(unused)
 }
 
 test "there's a contradiction exactly when no reply suits everyone" (
@@ -236,10 +244,10 @@ test "a caller would break exactly when the change spoils some reply that suited
   suitable = world(levels).filter(doc => accepts(want, doc))
   replacement = atom.map(each => Doc.atom(each))
   change: Change = if replacement is some(doc) { :becomes(doc.json()) } else { :removed }
-  for field in want.fields("") {
-    expect report.who_relies_on(field.trim_prefix(".")).size == 1
-    expect report.who_would_break(field.trim_prefix("."), change).is_empty()
-      == suitable.all(doc => accepts(want, doc.changed("", field, replacement)))
+  for field in want.fields() {
+    expect report.who_relies_on(field).size == 1
+    expect report.who_would_break(field, change).is_empty()
+      == suitable.all(doc => accepts(want, doc.changed(field, replacement)))
   }
 }
 
@@ -262,14 +270,13 @@ test "just those callers are named whom a new list or object would break" (
   ]
 
   positions = List.filled_by(wants.size, i => i)
-  for field in Set.of(wants.flat_map(want => want.fields(""))) {
-    path = field.trim_prefix(".")
-    expect report.who_relies_on(path).map(position_of)
-      == positions.filter(i => wants[i].fields("").has(field))
+  for field in Set.of(wants.flat_map(want => want.fields())) {
+    expect report.who_relies_on(field).map(position_of)
+      == positions.filter(i => wants[i].fields().has(field))
     for doc in replacements {
-      expect report.who_would_break(path, :becomes(doc.json())).map(position_of)
+      expect report.who_would_break(field, :becomes(doc.json())).map(position_of)
         == positions.filter(
-          i => suitable[i].any(before => not accepts(wants[i], before.changed("", field, doc)))
+          i => suitable[i].any(before => not accepts(wants[i], before.changed(field, doc)))
         )
     }
   }
@@ -326,15 +333,15 @@ test "each example is judged by the reply to its own request, under its own cond
   replies = [0, 2].map(row => [row, row + 1].map(i => pick(docs, wants[i], true, numbers[i])))
   report = verify_table(contracts_of(exchanges, levels), replies)
 
-  mentioned = wants.flat_map(want => want.fields(""))
+  mentioned = wants.flat_map(want => want.fields())
   var failed = List<Text>(), unused = Map<Text, Text>()
   for i, exchange in exchanges {
     reply = replies.get(Int(exchange.given))?.get(exchange.request.meaning)
     is_verified = reply is some(doc) and accepts(wants[i], doc)
     expect (report.outcomes[i].verdict is :verified) == is_verified
     if not is_verified { failed.push("{i}") }
-    for field in reply?.fields("") else [] {
-      if not mentioned.has(field) { _ = unused.get_or_insert(field.trim_prefix("."), "{i}") }
+    for field in reply?.fields() else [] {
+      if not mentioned.has(field) { _ = unused.get_or_insert(field, "{i}") }
     }
   }
 
@@ -469,10 +476,7 @@ test "each endpoint's maps and answers agree with the model, and nothing else ch
     == distinct.filter(endpoint => not calls.any(call => call.counts_at(endpoint, listed)))
 
   change: Change = if atom is some(new) { :becomes(new.json) } else { :removed }
-  known = Set.of(
-    plain.unused.keys().map(field => if field.starts_with("[") { copy field } else { ".{field}" })
-      + wants[..calls.size].flat_map(want => want.fields(""))
-  )
+  known = Set.of(plain.unused.keys() + wants[..calls.size].flat_map(want => want.fields()))
   for endpoint in Endpoint.all.map(each => each.name) {
     if not listed.has(endpoint) {
       expect report.who_calls(endpoint) fails UnknownEndpoint { .. }
@@ -482,14 +486,14 @@ test "each endpoint's maps and answers agree with the model, and nothing else ch
     counting = List.filled_by(calls.size, i => i).filter(i => calls[i].counts_at(endpoint, listed))
     expect report.who_calls(endpoint).map(position_of) == counting
 
-    mentioned = counting.flat_map(i => wants[i].fields(""))
+    mentioned = counting.flat_map(i => wants[i].fields())
     var had = List<Text>(), unused = Map<Text, Text>()
     for i, call in calls {
       if not call.is_at(endpoint) { continue }
       reply = replies.get(Int(call.exchange.given))?.get(call.exchange.request.meaning)
-      for field in reply?.fields("") else [] {
+      for field in reply?.fields() else [] {
         had.push(field)
-        if not mentioned.has(field) { _ = unused.get_or_insert(field.trim_prefix("."), "{i}") }
+        if not mentioned.has(field) { _ = unused.get_or_insert(field, "{i}") }
       }
     }
 
@@ -498,15 +502,14 @@ test "each endpoint's maps and answers agree with the model, and nothing else ch
     ) == unused
 
     for field in known {
-      path = field.trim_prefix(".")
-      expect report.who_would_break(path, change) == plain.who_would_break(path, change)
+      expect report.who_would_break(field, change) == plain.who_would_break(field, change)
       if mentioned.has(field) or had.has(field) {
-        expect report.who_relies_on_at(endpoint, path).map(position_of)
-          == counting.filter(i => wants[i].fields("").has(field))
-        expect report.who_would_break_at(endpoint, path, change)
-          == plain.who_would_break(path, change).filter(id => counting.has(position_of(id)))
+        expect report.who_relies_on_at(endpoint, field).map(position_of)
+          == counting.filter(i => wants[i].fields().has(field))
+        expect report.who_would_break_at(endpoint, field, change)
+          == plain.who_would_break(field, change).filter(id => counting.has(position_of(id)))
       } else {
-        expect_unknown_at(report, endpoint, path, change)
+        expect_unknown_at(report, endpoint, field, change)
       }
     }
   }
@@ -522,10 +525,9 @@ fn unused_in(
   var unused = Map<Text, ExampleId>()
   for i in positions {
     exchange = calls[i].exchange
-    for field in replies.get(Int(exchange.given))?.get(exchange.request.meaning)?.fields("")
-        else [] {
+    for field in replies.get(Int(exchange.given))?.get(exchange.request.meaning)?.fields() else [] {
       if mentioned.has(field) { continue }
-      _ = unused.get_or_insert(field.trim_prefix("."), ExampleId { caller: "{i}", name: "it" })
+      _ = unused.get_or_insert(field, ExampleId { caller: "{i}", name: "it" })
     }
   }
 
@@ -582,7 +584,7 @@ test "a run of some callers has their outcomes and replies, and everyone's expec
   expect report.outcomes == run.map(i => full.outcomes[i])
   expect plain.outcomes == run.map(i => Outcome { ..full.outcomes[i], placement: :not_asked })
 
-  mentioned = wants.flat_map(want => want.fields(""))
+  mentioned = wants.flat_map(want => want.fields())
   verified = run.count(i => full.outcomes[i].verdict is :verified)
   for each in [report, plain] {
     expect each.skipped == calls.size - run.size
@@ -593,7 +595,7 @@ test "a run of some callers has their outcomes and replies, and everyone's expec
     expect each.passed()
       == (verified > 0 and verified == run.size and full.contradictions.is_empty())
     expect each.unused == unused_in(run, calls, replies, mentioned)
-    for path in mentioned.map(field => Text(field.trim_prefix("."))) {
+    for path in mentioned {
       expect each.who_relies_on(path) == full.who_relies_on(path)
       expect each.who_would_break(path, :removed) == full.who_would_break(path, :removed)
     }
@@ -602,11 +604,11 @@ test "a run of some callers has their outcomes and replies, and everyone's expec
   expect report.unused_endpoints == full.unused_endpoints
   for endpoint in listed {
     counting = positions.filter(i => calls[i].counts_at(endpoint, listed))
-    mentioned_here = counting.flat_map(i => wants[i].fields(""))
+    mentioned_here = counting.flat_map(i => wants[i].fields())
     expect report.who_calls(endpoint).map(position_of) == counting
     expect report.unused_at[endpoint]
       == unused_in(run.filter(i => calls[i].is_at(endpoint)), calls, replies, mentioned_here)
-    for path in mentioned_here.map(field => Text(field.trim_prefix("."))) {
+    for path in mentioned_here {
       expect report.who_relies_on_at(endpoint, path) == full.who_relies_on_at(endpoint, path)
       expect report.who_would_break_at(endpoint, path, :removed)
         == full.who_would_break_at(endpoint, path, :removed)
@@ -624,8 +626,8 @@ type Fate = suited | suited_again | any_reply | no_reply | skipped
 fn Trial.reply(self, levels: [Level; 2]) -> Doc {
   want = @caller.want(levels)
   docs = world(levels).filter(doc => @fate is :any_reply or accepts(want, doc))
-  fewest = docs.map(doc => doc.fields("").size).min() else panic("every want can be met")
-  pick(docs.filter(doc => doc.fields("").size <= fewest + @slack), any_value, false, @number)
+  fewest = docs.map(doc => doc.fields().size).min() else panic("every want can be met")
+  pick(docs.filter(doc => doc.fields().size <= fewest + @slack), any_value, false, @number)
 }
 
 // Each example's caller and request are its position.
@@ -657,12 +659,10 @@ fn unseen_section(
   wants: [Want],
   replies: [Doc],
 ) -> Text {
-  var known = replied.flat_map(i => replies[i].fields("")), lines = ""
+  var known = replied.flat_map(i => replies[i].fields()), lines = ""
   for i in verified {
-    for field in wants[i].fields("") {
-      if not known.has(field) {
-        lines += "\n  {field.trim_prefix(".")}, mentioned by {i} \"it\""
-      }
+    for field in wants[i].fields() {
+      if not known.has(field) { lines += "\n  {field}, mentioned by {i} \"it\"" }
 
       known.push(field)
     }
@@ -736,37 +736,36 @@ test "questions about items are answered just where there's a list, and name jus
   change: Change = if is_removed { :removed } else { :becomes(new.json()) }
   positions = List.filled_by(trials.size, i => i)
   unplaced = positions.filter(i => not listed.any(name => trials[i].route.endpoint == name))
-  for items in ["[]", "[][]", ".a[]", ".b[]", "[][][]", "[].a[]", ".a.b[]"] {
-    path = items.trim_prefix(".")
-    wanting = positions.filter(i => wants[i].lists("").any(list => list.0 == items))
-    relying = positions.filter(i => wants[i].lists("").has((Text(items), false)))
+  for items in ["[]", "[][]", "a[]", "b[]", "[][][]", "[].a[]", "a.b[]"] {
+    wanting = positions.filter(i => wants[i].lists().any(list => list.0 == items))
+    relying = positions.filter(i => wants[i].lists().has((Text(items), false)))
     having = positions.filter(
-      i => trials[i].fate is not :skipped | :no_reply and replies[i].lists("").has(items)
+      i => trials[i].fate is not :skipped | :no_reply and replies[i].lists().has(items)
     )
     breaking = wanting.filter(
       i => docs.any(
-        doc => accepts(wants[i], doc) and not accepts(wants[i], doc.changed("", items, replacement))
+        doc => accepts(wants[i], doc) and not accepts(wants[i], doc.changed(items, replacement))
       )
     )
 
     if wanting.is_empty() and having.is_empty() {
-      expect report.who_relies_on(path) fails UnknownField { .. }
-      expect report.who_would_break(path, change) fails UnknownField { .. }
+      expect report.who_relies_on(items) fails UnknownField { .. }
+      expect report.who_would_break(items, change) fails UnknownField { .. }
     } else {
-      expect report.who_relies_on(path).map(position_of) == relying
-      expect report.who_would_break(path, change).map(position_of) == breaking
+      expect report.who_relies_on(items).map(position_of) == relying
+      expect report.who_would_break(items, change).map(position_of) == breaking
     }
 
     for endpoint in listed {
       placed = positions.filter(i => trials[i].route.endpoint == endpoint)
       counting = placed + unplaced
       if wanting.any(i => counting.has(i)) or having.any(i => placed.has(i)) {
-        expect report.who_relies_on_at(endpoint, path).map(position_of)
+        expect report.who_relies_on_at(endpoint, items).map(position_of)
           == relying.filter(i => counting.has(i))
-        expect report.who_would_break_at(endpoint, path, change).map(position_of)
+        expect report.who_would_break_at(endpoint, items, change).map(position_of)
           == breaking.filter(i => counting.has(i))
       } else {
-        expect_unknown_at(report, endpoint, path, change)
+        expect_unknown_at(report, endpoint, items, change)
       }
     }
   }
