@@ -127,3 +127,29 @@ pub fn Doc.changed(self, field: Str, replacement: Doc?, at: Str = "") -> Doc {
     }))
   }
 }
+
+// The fields that the replies at these positions had and that aren't mentioned, each with the
+// position of the first that had it.
+pub fn unused_in(positions: [Int], replies: [Doc], mentioned: [Text]) -> Map<Text, Int> {
+  var unused = Map<Text, Int>()
+  for i in positions {
+    for field in replies[i].fields() {
+      if not mentioned.has(field) { _ = unused.get_or_insert(field, i) }
+    }
+  }
+
+  unused
+}
+
+// The fields that the wants at these positions mention and that no reply had, in the order written,
+// each with the position of the first that mentions it.
+pub fn unseen_in(positions: [Int], wants: [Want], had: [Text]) -> Map<Text, Int> {
+  var unseen = Map<Text, Int>()
+  for i in positions {
+    for field in wants[i].fields() {
+      if not had.has(field) { _ = unseen.get_or_insert(field, i) }
+    }
+  }
+
+  unseen
+}
