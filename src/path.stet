@@ -33,6 +33,9 @@ pub fn path_text(path: [Step]) -> Text {
 }
 
 // Turns a path's text, such as lines[2].sku, into lines[].sku. What's in a quoted name is kept.
+//
+// It reads the text because the steps are gone by then. It's given a Mismatch's path, and importers
+// build and compare Mismatches, so one can't have another field without breaking their programs.
 pub fn without_positions(path: Str) -> Text {
   var out = "", is_quoted = false, is_escaped = false
   for c in path.chars {

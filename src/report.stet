@@ -1,6 +1,6 @@
 // What verifying a provider found.
 
-part endpoints, proofs/endpoints
+part endpoints, questions, text, proofs/endpoints
 
 import json
 import ./abridging
@@ -86,22 +86,6 @@ spec fn is_index_of(index: Map<Text, List<Step>>, examples: [Example]) -> Bool {
   }
 }
 
-// `becomes` holds the new value, as JSON. For a list's items, it replaces every one of them, and
-// `removed` leaves the list empty.
-pub type Change = removed | becomes(Text)
-
-// No contract or reply has a field, or a list's items, with this path. It's probably misspelled, so
-// it wouldn't be safe to answer that nobody relies on it. If the question named an endpoint, this
-// is only about that one, and another may have the field.
-pub data UnknownField { field: Text, endpoint: Text? = none }
-
-pub UnknownField is Shown {
-  fn text(self) -> Text {
-    at = if @endpoint is some(endpoint) { " at {json.quote(endpoint)}" } else { "" }
-    "no contract or reply has the field {@field}{at}"
-  }
-}
-
 pub fn new(
   take examples: List<Example>,
   take placements: List<Placement>,
@@ -181,150 +165,4 @@ pub fn Report.failures_by_caller(self) -> Map<Text, List<Outcome>> {
   @outcomes
     .filter(outcome => outcome.verdict is not :verified)
     .group_by(outcome => outcome.example.caller)
-}
-
-// Returns the examples that mention a field or anything beneath it. `field` is a path such as
-// lines[].sku. One that ends in [], such as tags[], is all of that list's items.
-pub fn Report.who_relies_on(self, field: Str) -> List<ExampleId> fails UnknownField {
-  claim every path: List<Step> {
-    if succeeds and spelling(path) == field.bytes {
-      every id: ExampleId { result.has(id) == @is_mentioned_by(id, path) }
-    }
-  }
-
-  claim if @has_mentioned_path(field) { succeeds }
-
-  @examples_where(field, relies_on)
-}
-
-fn relies_on(example: Example, path: [Step]) -> Bool {
-  claim result == mentions(example.reply, path)
-
-  usage.mentioned_paths([example]).has(path)
-}
-
-// Returns the examples that wouldn't accept a change to a field. It goes by the contracts, so it
-// includes examples that were skipped or couldn't be run. It fails with a json.Error if the new
-// value isn't JSON.
-pub fn Report.who_would_break(self, field: Str, change: Change) -> List<ExampleId>
-    fails UnknownField | json.Error {
-  // Nobody is left out whose reply the change could spoil.
-  claim every path: List<Step> {
-    if succeeds and spelling(path) == field.bytes {
-      every example in @examples {
-        would_break = match change {
-          :removed => can_spoil(example.reply, path, none)
-          :becomes(text) => value.parse(text) returns new and can_spoil(example.reply, path, new)
-        }
-
-        if would_break { result.has(example.id) }
-      }
-    }
-  }
-
-  // It names nobody who doesn't mention the field.
-  claim every path: List<Step> {
-    if succeeds and spelling(path) == field.bytes {
-      every id in result { @is_mentioned_by(id, path) }
-    }
-  }
-
-  // It answers for every field and all the items that a contract mentions, unless the new value
-  // isn't JSON.
-  claim if @has_mentioned_path(field) {
-    succeeds == (change is not :becomes(text) or value.parse(text) returns _)
-  }
-
-  replacement = new_value(change)
-  @examples_where(field, (example, path) => impact.rejects(example.reply, path, replacement))
-}
-
-fn new_value(change: Change) -> Value? fails json.Error {
-  match change {
-    :removed => none
-    :becomes(text) => value.parse(text)
-  }
-}
-
-fn Report.examples_where(self, field: Str, test: fn(Example, [Step]) -> Bool) -> List<ExampleId>
-    fails UnknownField {
-  if @unused.has(field) { return [] }
-  path = @paths.get(field) else fail UnknownField { field }
-  proof only_path_with_its_text(path)
-  @examples.filter_map(example => if test(example, path) { some(example.id) } else { none })
-}
-
-spec fn Report.is_mentioned_by(self, id: ExampleId, path: [Step]) -> Bool {
-  any example in @examples { example.id == id and mentions(example.reply, path) }
-}
-
-spec fn Report.has_mentioned_path(self, field: [u8]) -> Bool {
-  any path: List<Step> {
-    spelling(path) == field and path.size > 0 and is_mentioned(path, @examples)
-  }
-}
-
-pub Report is Shown {
-  fn text(self) -> Text {
-    var lines: List<Text> = [@summary()]
-    for caller, failures in @failures_by_caller() {
-      lines += ["", "Failures for {on_one_line(caller)}:"]
-      for failure in failures {
-        at = if failure.placement is :at(endpoint) { " at {json.quote(endpoint)}" } else { "" }
-        lines.push("  {json.quote(failure.example.name)}{at}")
-        for problem in problem_lines(failure.verdict) { lines.push("    {problem}") }
-      }
-    }
-
-    if not @contradictions.is_empty() { lines += ["", "Contradictions:"] }
-    for each in @contradictions {
-      lines.push("  For {each.request} given {json.quote(each.given)}")
-      for conflict in each.conflicts {
-        lines.push("    {place_name(conflict.path)}")
-        for side in conflict.expectations {
-          lines.push("      {side.example} expects {side.expected}")
-        }
-      }
-    }
-
-    // Without endpoints the router is never asked, and with no examples no field is unused.
-    if @placements.any(placement => placement is :not_asked) {
-      lines += section("Fields that nobody relies on:", unused_lines(@unused))
-    } else {
-      lines += @endpoint_sections()
-    }
-
-    for endpoint, fields in @unseen_at {
-      lines += section("Fields that no reply had at {json.quote(endpoint)}:", unseen_lines(fields))
-    }
-
-    lines += section("Fields that no reply had:", unseen_lines(@unseen_unplaced))
-    lines.join("\n")
-  }
-}
-
-fn Report.summary(self) -> Text {
-  word = if @passed() { "Passed" } else { "Failed" }
-  verified = @outcomes.count(outcome => outcome.verdict is :verified)
-  total = @outcomes.size.with_noun("example", "examples")
-  skipped = if @skipped > 0 { ", {@skipped.with_commas()} skipped" } else { "" }
-  "{word}: {verified.with_commas()} of {total} verified{skipped}."
-}
-
-fn problem_lines(verdict: Verdict) -> List<Text> {
-  if verdict is :broken(mismatches) { abridging.lines(mismatches) } else { verdict.problems() }
-}
-
-// A section with no entries is left out.
-fn section(heading: Str, entries: [Text]) -> List<Text> {
-  if entries.is_empty() { return [] }
-  ["", heading] + entries.map(entry => "  {entry}")
-}
-
-fn unused_lines(unused: Map<Text, ExampleId>) -> List<Text> {
-  unused.map((field, example) => "{field}, in the reply to {example}")
-}
-
-fn unseen_lines(fields: Map<Text, ExampleId>) -> List<Text> {
-  fields.map((field, example) => "{field}, mentioned by {example}")
 }

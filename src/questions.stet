@@ -1,0 +1,229 @@
+// The questions that a report answers, about the whole service or one endpoint.
+
+part of report
+
+// `becomes` holds the new value, as JSON. For a list's items, it replaces every one of them, and
+// `removed` leaves the list empty.
+pub type Change = removed | becomes(Text)
+
+// No contract or reply has a field, or a list's items, with this path. It's probably misspelled, so
+// it wouldn't be safe to answer that nobody relies on it. If the question named an endpoint, this
+// is only about that one, and another may have the field.
+pub data UnknownField { field: Text, endpoint: Text? = none }
+
+pub UnknownField is Shown {
+  fn text(self) -> Text {
+    at = if @endpoint is some(endpoint) { " at {json.quote(endpoint)}" } else { "" }
+    "no contract or reply has the field {@field}{at}"
+  }
+}
+
+// The report wasn't made with an endpoint of this name.
+pub data UnknownEndpoint { endpoint: Text }
+
+pub UnknownEndpoint is Shown {
+  fn text(self) -> Text { "the endpoint {json.quote(@endpoint)} isn't listed" }
+}
+
+// Returns the examples that mention a field or anything beneath it. `field` is a path such as
+// lines[].sku. One that ends in [], such as tags[], is all of that list's items.
+pub fn Report.who_relies_on(self, field: Str) -> List<ExampleId> fails UnknownField {
+  claim every path: List<Step> {
+    if succeeds and spelling(path) == field.bytes {
+      every id: ExampleId { result.has(id) == @is_mentioned_by(id, path) }
+    }
+  }
+
+  claim if @has_mentioned_path(field) { succeeds }
+
+  @examples_where(field, relies_on)
+}
+
+fn relies_on(example: Example, path: [Step]) -> Bool {
+  claim result == mentions(example.reply, path)
+
+  usage.mentioned_paths([example]).has(path)
+}
+
+// Returns the examples that wouldn't accept a change to a field. It goes by the contracts, so it
+// includes examples that were skipped or couldn't be run. It fails with a json.Error if the new
+// value isn't JSON.
+pub fn Report.who_would_break(self, field: Str, change: Change) -> List<ExampleId>
+    fails UnknownField | json.Error {
+  // Nobody is left out whose reply the change could spoil.
+  claim every path: List<Step> {
+    if succeeds and spelling(path) == field.bytes {
+      every example in @examples {
+        would_break = match change {
+          :removed => can_spoil(example.reply, path, none)
+          :becomes(text) => value.parse(text) returns new and can_spoil(example.reply, path, new)
+        }
+
+        if would_break { result.has(example.id) }
+      }
+    }
+  }
+
+  // It names nobody who doesn't mention the field.
+  claim every path: List<Step> {
+    if succeeds and spelling(path) == field.bytes {
+      every id in result { @is_mentioned_by(id, path) }
+    }
+  }
+
+  // It answers for every field and all the items that a contract mentions, unless the new value
+  // isn't JSON.
+  claim if @has_mentioned_path(field) {
+    succeeds == (change is not :becomes(text) or value.parse(text) returns _)
+  }
+
+  replacement = new_value(change)
+  @examples_where(field, (example, path) => impact.rejects(example.reply, path, replacement))
+}
+
+fn new_value(change: Change) -> Value? fails json.Error {
+  match change {
+    :removed => none
+    :becomes(text) => value.parse(text)
+  }
+}
+
+fn Report.examples_where(self, field: Str, test: fn(Example, [Step]) -> Bool) -> List<ExampleId>
+    fails UnknownField {
+  if @unused.has(field) { return [] }
+  path = @paths.get(field) else fail UnknownField { field }
+  proof only_path_with_its_text(path)
+  @examples.filter_map(example => if test(example, path) { some(example.id) } else { none })
+}
+
+spec fn Report.is_mentioned_by(self, id: ExampleId, path: [Step]) -> Bool {
+  any example in @examples { example.id == id and mentions(example.reply, path) }
+}
+
+spec fn Report.has_mentioned_path(self, field: [u8]) -> Bool {
+  any path: List<Step> {
+    spelling(path) == field and path.size > 0 and is_mentioned(path, @examples)
+  }
+}
+
+// Returns the examples that count at an endpoint: those placed there, and all the unplaced ones.
+pub fn Report.who_calls(self, endpoint: Str) -> List<ExampleId> fails UnknownEndpoint {
+  claim succeeds == @unused_at.has(endpoint)
+  claim if succeeds {
+    every id: ExampleId {
+      result.has(id) == any i, example in @examples {
+        could_belong(@placements[i], endpoint) and example.id == id
+      }
+    }
+  }
+
+  @check_listed(endpoint)
+  @examples_at(endpoint).map(example => example.id)
+}
+
+// Answers as `who_relies_on` does, over just the examples that count at an endpoint.
+pub fn Report.who_relies_on_at(self, endpoint: Str, field: Str) -> List<ExampleId>
+    fails UnknownEndpoint | UnknownField {
+  claim every path: List<Step> {
+    if succeeds and spelling(path) == field.bytes {
+      every id: ExampleId { result.has(id) == @is_mentioned_at_by(endpoint, id, path) }
+    }
+  }
+
+  claim (fails UnknownEndpoint) == not @unused_at.has(endpoint)
+  claim if @unused_at.has(endpoint) and @has_mentioned_path_at(endpoint, field) { succeeds }
+
+  @check_listed(endpoint)
+  path = @used_path_at(endpoint, field) else return []
+  @examples_at(endpoint).filter(example => relies_on(example, path)).map(example => example.id)
+}
+
+// Answers as `who_would_break` does, over just the examples that count at an endpoint.
+pub fn Report.who_would_break_at(self, endpoint: Str, field: Str, change: Change) -> List<ExampleId>
+    fails UnknownEndpoint | UnknownField | json.Error {
+  // Nobody who could belong there is left out, if the change could spoil their reply.
+  claim every path: List<Step> {
+    if succeeds and spelling(path) == field.bytes {
+      every i, example in @examples {
+        would_break = match change {
+          :removed => can_spoil(example.reply, path, none)
+          :becomes(text) => value.parse(text) returns new and can_spoil(example.reply, path, new)
+        }
+
+        if could_belong(@placements[i], endpoint) and would_break { result.has(example.id) }
+      }
+    }
+  }
+
+  // It names nobody who's placed elsewhere, or who doesn't mention the field.
+  claim every path: List<Step> {
+    if succeeds and spelling(path) == field.bytes {
+      every id in result { @is_mentioned_at_by(endpoint, id, path) }
+    }
+  }
+
+  claim (fails UnknownEndpoint) == not @unused_at.has(endpoint)
+  claim if @unused_at.has(endpoint) and @has_mentioned_path_at(endpoint, field) {
+    succeeds == (change is not :becomes(text) or value.parse(text) returns _)
+  }
+
+  @check_listed(endpoint)
+  replacement = new_value(change)
+  path = @used_path_at(endpoint, field) else return []
+  @examples_at(endpoint)
+    .filter(example => impact.rejects(example.reply, path, replacement))
+    .map(example => example.id)
+}
+
+fn Report.check_listed(self, endpoint: Str) fails UnknownEndpoint {
+  if not @unused_at.has(endpoint) { fail UnknownEndpoint { endpoint } }
+}
+
+// Returns a field's path, or none if it's unused at the endpoint. A field that a reply there had is
+// either unused there, or mentioned by an example that counts there. So any other is unknown. A
+// list's items are known wherever there's a list, even if nobody relies on them.
+fn Report.used_path_at(self, endpoint: Str, field: Str) -> List<Step>? fails UnknownField {
+  require @unused_at.has(endpoint)
+
+  claim if @has_mentioned_path_at(endpoint, field) { succeeds }
+  claim every path: List<Step> {
+    if succeeds and spelling(path) == field.bytes {
+      if result is some(found) {
+        found == path
+      } else {
+        not is_mentioned_at(path, endpoint, @examples, @placements)
+      }
+    }
+  }
+
+  if @unused_at[endpoint].has(field) { return none }
+  path = @paths.get(field) else fail UnknownField { field, endpoint }
+  proof only_path_with_its_text(path)
+  is_known = @lists_at[endpoint].has(path)
+    or @examples_at(endpoint)
+      .any(example => relies_on(example, path) or usage.empty_lists([example]).has(path))
+
+  if not is_known { fail UnknownField { field, endpoint } }
+  path
+}
+
+fn Report.examples_at(self, endpoint: Str) -> List<read Example> {
+  claim every i, example in @examples {
+    if could_belong(@placements[i], endpoint) {
+      any each in result { identical(each, example) }
+    }
+  }
+
+  claim every each in result {
+    any i, example in @examples {
+      could_belong(@placements[i], endpoint) and identical(each, example)
+    }
+  }
+
+  var found = List<read Example>()
+  for i, example in @examples {
+    if @placements[i].counts_at(endpoint) { found.push(example) }
+  }
+
+  found
+}
