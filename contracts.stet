@@ -11,6 +11,7 @@ import ./src/path { Step }
 import ./src/placement { place }
 import ./src/replay
 import ./src/report
+import ./src/turn { Turn }
 import ./src/usage
 import ./src/value
 
@@ -40,7 +41,7 @@ pub fn verify<State: Owned, E: Shown>(
   set_up: fn(Str) -> State? fails E,
   respond: fn(edit State, Str) -> Text fails E,
 ) -> Report {
-  replay_all(contracts, _ => true, [], _ => :not_asked, set_up, respond)
+  replay_all(contracts, _ => true, none, _ => none, set_up, respond)
 }
 
 // Does what `verify` does, and also reports on each of the provider's endpoints.
@@ -56,15 +57,7 @@ pub fn verify_endpoints<State: Owned, E: Shown>(
   set_up: fn(Str) -> State? fails E,
   respond: fn(edit State, Str) -> Text fails E,
 ) -> Report {
-  listed = Set.of(endpoints)
-  replay_all(
-    contracts,
-    _ => true,
-    endpoints,
-    request => place(request, listed, route),
-    set_up,
-    respond,
-  )
+  replay_all(contracts, _ => true, Set.of(endpoints), route, set_up, respond)
 }
 
 // Does what `verify` does, but runs only the examples of the callers that are named. If a name is
@@ -79,7 +72,7 @@ pub fn verify_callers<State: Owned, E: Shown>(
   respond: fn(edit State, Str) -> Text fails E,
 ) -> Report fails UnknownCaller {
   chosen = choose(names, contracts)
-  replay_all(contracts, caller => chosen.has(caller), [], _ => :not_asked, set_up, respond)
+  replay_all(contracts, caller => chosen.has(caller), none, _ => none, set_up, respond)
 }
 
 // Does what `verify_endpoints` does, but chooses callers as `verify_callers` does.
@@ -94,75 +87,48 @@ pub fn verify_callers_with_endpoints<State: Owned, E: Shown>(
   respond: fn(edit State, Str) -> Text fails E,
 ) -> Report fails UnknownCaller {
   chosen = choose(names, contracts)
-  listed = Set.of(endpoints)
-  replay_all(
-    contracts,
-    caller => chosen.has(caller),
-    endpoints,
-    request => place(request, listed, route),
-    set_up,
-    respond,
-  )
+  replay_all(contracts, caller => chosen.has(caller), Set.of(endpoints), route, set_up, respond)
 }
 
+// If `endpoints` is none, `route` is never asked.
 fn replay_all<State: Owned, E: Shown>(
   contracts: [Contract],
   is_chosen: fn(Str) -> Bool,
-  endpoints: [Text],
-  placement_of: fn(Str) -> Placement,
+  take endpoints: Set<Text>?,
+  route: fn(Str) -> Text? fails E,
   set_up: fn(Str) -> State? fails E,
   respond: fn(edit State, Str) -> Text fails E,
 ) -> Report {
   examples = contract.all_examples(contracts)
-  var placements = List<Placement>(), are_verified = List<Bool>(), outcomes = List<Outcome>()
-  var sightings = usage.Sightings.new()
-  var sightings_at = Map.of(endpoints, name => (copy name, usage.Sightings.new()))
-  for at, example in examples {
-    // Each example so far has a placement, and just the chosen ones have outcomes.
-    invariant placements.size == at and are_verified.size == at and outcomes.size <= at
-    invariant replay.replay.calls.size == outcomes.size
-    invariant outcomes.map(outcome => outcome.example)
-      == examples[..at].filter(each => is_chosen(each.id.caller)).map(each => each.id)
-    invariant outcomes.size == examples[..at].filter(each => is_chosen(each.id.caller)).size
-    invariant if outcomes.size == at {
-      every i, outcome in outcomes {
-        outcome.placement == placements[i] and (outcome.verdict is :verified) == are_verified[i]
-      }
-    }
+  contradictory = contradictions.find(examples)
 
+  var turns = List<Turn>(), sightings = usage.Sightings.new()
+  var sightings_at = Map.of(endpoints?.keys() else [], name => (copy name, usage.Sightings.new()))
+  for example in take examples {
     // The fields that have been seen are just those of the replies so far.
     invariant every path: List<Step> {
       sightings.has(path) == any value.parse returned reply { usage.has_field(reply, path) }
     }
 
-    // And at each endpoint, they're just those of the replies to the examples placed there.
-    invariant every endpoint, seen in sightings_at {
-      every path: List<Step> {
-        seen.has(path) == report.had_field_at(
-          path,
-          endpoint,
-          outcomes,
-          replay.replay.calls.map(call => call.result?.reply),
-        )
-      }
+    placement: Placement = if endpoints is some(listed) {
+      place(example.request, listed, route)
+    } else {
+      :not_asked
     }
 
-    placement = placement_of(example.request)
-    placements.push(placement)
     if not is_chosen(example.id.caller) {
-      are_verified.push(false)
+      turns.push(Turn { example, placement, verdict: none })
       continue
     }
 
     run = replay.replay(example, set_up, respond)
-    are_verified.push(run.verdict is :verified)
     if run.reply is some(reply) {
       sightings.add(reply, example.id)
       if placement is :at(endpoint) { sightings_at[endpoint].add(reply, example.id) }
     }
 
-    outcomes.push(Outcome { example: example.id, verdict: run.verdict, placement })
+    turns.push(Turn { example, placement, verdict: run.verdict })
   }
 
-  report.new(examples, placements, are_verified, outcomes, sightings, sightings_at)
+  report.new(turns, endpoints, contradictory, sightings, sightings_at)
 }

@@ -7,8 +7,9 @@ import ./src/contradictions { are_complete, are_real }
 import ./src/matching { mismatches }
 import ./src/path { Step, path_text, spelling }
 import ./src/replay
-import ./src/report { examples_of, had_field_at, is_mentioned_at, placements_of }
+import ./src/report { entries_of, had_field_at, is_mentioned_at }
 import ./src/shape { Shape, satisfies }
+import ./src/turn { examples_in }
 import ./src/unseen { is_listed }
 import ./src/usage { has_field, is_mentioned, is_unmentioned, mentions }
 import ./src/value { Value }
@@ -107,10 +108,10 @@ pub fn verify_any_provider(all: [Contract], endpoints: List<Text>?) -> Report {
   spec examples = all_examples(all)
 
   // No example is left out of the report, or of the questions that it answers.
-  claim identical(examples_of(result), examples)
+  claim identical(examples_in(entries_of(result)), examples)
   claim result.outcomes.size == examples.size and result.skipped == 0
   claim every i, example in examples { result.outcomes[i].example == example.id }
-  claim every i, outcome in result.outcomes { outcome.placement == placements_of(result)[i] }
+  claim every i, outcome in result.outcomes { outcome.placement == entries_of(result)[i].placement }
 
   // An example is verified only if its own starting condition was set up.
   claim Provider.set_up.calls.size == examples.size
@@ -256,7 +257,7 @@ pub fn verify_any_provider(all: [Contract], endpoints: List<Text>?) -> Report {
             result.outcomes,
             replay.replay.calls.map(call => call.result?.reply),
           )
-          and not is_mentioned_at(path, endpoint, examples, placements_of(result))
+          and not is_mentioned_at(path, endpoint, entries_of(result))
       }
     }
   }
@@ -268,7 +269,7 @@ pub fn verify_any_provider(all: [Contract], endpoints: List<Text>?) -> Report {
         endpoint,
         result.outcomes,
         replay.replay.calls.map(call => call.result?.reply),
-      ) and not is_mentioned_at(path, endpoint, examples, placements_of(result)) {
+      ) and not is_mentioned_at(path, endpoint, entries_of(result)) {
         any field, _ in fields { field.bytes == spelling(path) }
       }
     }
@@ -337,7 +338,7 @@ pub fn verify_any_callers(all: [Contract], names: [Text], endpoints: List<Text>?
   }
 
   // Skipped examples still count for the questions, for contradictions and for unused fields.
-  claim identical(examples_of(result), examples)
+  claim identical(examples_in(entries_of(result)), examples)
   claim are_real(result.contradictions, examples)
   claim are_complete(result.contradictions, examples)
   claim every field, _ in result.unused { is_unmentioned(field, examples) }

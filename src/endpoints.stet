@@ -5,26 +5,23 @@ part of report
 // `sightings` has the fields of the replies at each endpoint that's listed.
 fn unused_at_each(
   sightings: Map<Text, Sightings>,
-  examples: [Example],
-  placements: [Placement],
+  entries: [Entry],
 ) -> Map<Text, Map<Text, ExampleId>> {
-  require placements.size == examples.size
-
   claim every endpoint: Text { result.has(endpoint) == sightings.has(endpoint) }
   claim every endpoint, fields in result {
-    are_unused_at(fields, endpoint, sightings[endpoint], examples, placements)
+    are_unused_at(fields, endpoint, sightings[endpoint], entries)
   }
 
   claim every endpoint, fields in result {
-    every field, _ in fields { is_unmentioned_at(field, endpoint, examples, placements) }
+    every field, _ in fields { is_unmentioned_at(field, endpoint, entries) }
   } by {
-    unused_by_any_reading(fields, endpoint, sightings[endpoint], examples, placements)
+    unused_by_any_reading(fields, endpoint, sightings[endpoint], entries)
   }
 
   var unused = Map<Text, Map<Text, ExampleId>>()
   if sightings.is_empty() { return unused }
 
-  mentioned = gather_mentions(examples, placements)
+  mentioned = gather_mentions(entries)
   for endpoint, seen in sightings {
     invariant every done: Text {
       unused.has(done) == (sightings.has(done) and not _rest.has(done))
@@ -60,34 +57,32 @@ fn Mentions.has(self, endpoint: Str, path: [Step]) -> Bool {
   @unplaced.has(path) or (@placed.get(endpoint) is some(paths) and paths.has(path))
 }
 
-fn gather_mentions(examples: [Example], placements: [Placement]) -> Mentions {
-  require placements.size == examples.size
-
+fn gather_mentions(entries: [Entry]) -> Mentions {
   claim every endpoint: Text, path: List<Step> {
-    result.has(endpoint, path) == is_mentioned_at(path, endpoint, examples, placements)
+    result.has(endpoint, path) == is_mentioned_at(path, endpoint, entries)
   }
 
   var found = Mentions { placed: Map(), unplaced: Set() }
-  for i, example in examples {
-    if placements[i] is :at(endpoint) {
-      usage.add_mentions(example.reply, [], edit found.placed.get_or_insert(endpoint, Set()))
+  for entry in entries {
+    if entry.placement is :at(endpoint) {
+      usage.add_mentions(entry.example.reply, [], edit found.placed.get_or_insert(endpoint, Set()))
     } else {
-      usage.add_mentions(example.reply, [], edit found.unplaced)
+      usage.add_mentions(entry.example.reply, [], edit found.unplaced)
     }
   }
 
   found
 }
 
-fn uncalled(endpoints: [Text], placements: [Placement]) -> List<Text> {
+fn uncalled(endpoints: [Text], entries: [Entry]) -> List<Text> {
   claim every endpoint: Text {
-    result.has(endpoint) == (endpoints.has(endpoint) and not is_called(endpoint, placements))
+    result.has(endpoint) == (endpoints.has(endpoint) and not is_called(endpoint, entries))
   }
 
   var called = Set<Text>()
-  for placement in placements {
+  for entry in entries {
     // An unplaced example could belong to any of them.
-    :at(endpoint) = placement else return []
+    :at(endpoint) = entry.placement else return []
     called.add(endpoint)
   }
 

@@ -39,10 +39,10 @@ pub fn Report.who_relies_on(self, field: Str) -> List<ExampleId> fails UnknownFi
   @examples_where(field, relies_on)
 }
 
-fn relies_on(example: Example, path: [Step]) -> Bool {
-  claim result == mentions(example.reply, path)
+fn relies_on(entry: Entry, path: [Step]) -> Bool {
+  claim result == mentions(entry.example.reply, path)
 
-  usage.mentioned_paths([example]).has(path)
+  usage.mentioned_paths([entry]).has(path)
 }
 
 // Returns the examples that wouldn't accept a change to a field. It goes by the contracts, so it
@@ -53,13 +53,14 @@ pub fn Report.who_would_break(self, field: Str, change: Change) -> List<ExampleI
   // Nobody is left out whose reply the change could spoil.
   claim every path: List<Step> {
     if succeeds and spelling(path) == field.bytes {
-      every example in @examples {
+      every entry in @entries {
         would_break = match change {
-          :removed => can_spoil(example.reply, path, none)
-          :becomes(text) => value.parse(text) returns new and can_spoil(example.reply, path, new)
+          :removed => can_spoil(entry.example.reply, path, none)
+          :becomes(text) =>
+            value.parse(text) returns new and can_spoil(entry.example.reply, path, new)
         }
 
-        if would_break { result.has(example.id) }
+        if would_break { result.has(entry.example.id) }
       }
     }
   }
@@ -78,7 +79,7 @@ pub fn Report.who_would_break(self, field: Str, change: Change) -> List<ExampleI
   }
 
   replacement = new_value(change)
-  @examples_where(field, (example, path) => impact.rejects(example.reply, path, replacement))
+  @examples_where(field, (entry, path) => impact.rejects(entry.example.reply, path, replacement))
 }
 
 fn new_value(change: Change) -> Value? fails json.Error {
@@ -88,37 +89,39 @@ fn new_value(change: Change) -> Value? fails json.Error {
   }
 }
 
-fn Report.examples_where(self, field: Str, test: fn(Example, [Step]) -> Bool) -> List<ExampleId>
+fn Report.examples_where(self, field: Str, test: fn(Entry, [Step]) -> Bool) -> List<ExampleId>
     fails UnknownField {
   if @unused.has(field) { return [] }
   path = @paths.get(field) else fail UnknownField { field }
   proof only_path_with_its_text(path)
-  @examples.filter_map(example => if test(example, path) { some(example.id) } else { none })
+  @entries.filter_map(entry => if test(entry, path) { some(entry.example.id) } else { none })
 }
 
 spec fn Report.is_mentioned_by(self, id: ExampleId, path: [Step]) -> Bool {
-  any example in @examples { example.id == id and mentions(example.reply, path) }
+  any entry in @entries {
+    entry.example.id == id and mentions(entry.example.reply, path)
+  }
 }
 
 spec fn Report.has_mentioned_path(self, field: [u8]) -> Bool {
   any path: List<Step> {
-    spelling(path) == field and path.size > 0 and is_mentioned(path, @examples)
+    spelling(path) == field and path.size > 0 and is_mentioned(path, examples_in(@entries))
   }
 }
 
 // Returns the examples that count at an endpoint: those placed there, and all the unplaced ones.
 pub fn Report.who_calls(self, endpoint: Str) -> List<ExampleId> fails UnknownEndpoint {
-  claim succeeds == @unused_at.has(endpoint)
+  claim succeeds == @lists(endpoint)
   claim if succeeds {
     every id: ExampleId {
-      result.has(id) == any i, example in @examples {
-        could_belong(@placements[i], endpoint) and example.id == id
+      result.has(id) == any entry in @entries {
+        could_belong(entry.placement, endpoint) and entry.example.id == id
       }
     }
   }
 
   @check_listed(endpoint)
-  @examples_at(endpoint).map(example => example.id)
+  @entries_at(endpoint).map(entry => entry.example.id)
 }
 
 // Answers as `who_relies_on` does, over just the examples that count at an endpoint.
@@ -130,12 +133,12 @@ pub fn Report.who_relies_on_at(self, endpoint: Str, field: Str) -> List<ExampleI
     }
   }
 
-  claim (fails UnknownEndpoint) == not @unused_at.has(endpoint)
-  claim if @unused_at.has(endpoint) and @has_mentioned_path_at(endpoint, field) { succeeds }
+  claim (fails UnknownEndpoint) == not @lists(endpoint)
+  claim if @lists(endpoint) and @has_mentioned_path_at(endpoint, field) { succeeds }
 
   @check_listed(endpoint)
   path = @used_path_at(endpoint, field) else return []
-  @examples_at(endpoint).filter(example => relies_on(example, path)).map(example => example.id)
+  @entries_at(endpoint).filter(entry => relies_on(entry, path)).map(entry => entry.example.id)
 }
 
 // Answers as `who_would_break` does, over just the examples that count at an endpoint.
@@ -144,13 +147,14 @@ pub fn Report.who_would_break_at(self, endpoint: Str, field: Str, change: Change
   // Nobody who could belong there is left out, if the change could spoil their reply.
   claim every path: List<Step> {
     if succeeds and spelling(path) == field.bytes {
-      every i, example in @examples {
+      every entry in @entries {
         would_break = match change {
-          :removed => can_spoil(example.reply, path, none)
-          :becomes(text) => value.parse(text) returns new and can_spoil(example.reply, path, new)
+          :removed => can_spoil(entry.example.reply, path, none)
+          :becomes(text) =>
+            value.parse(text) returns new and can_spoil(entry.example.reply, path, new)
         }
 
-        if could_belong(@placements[i], endpoint) and would_break { result.has(example.id) }
+        if could_belong(entry.placement, endpoint) and would_break { result.has(entry.example.id) }
       }
     }
   }
@@ -162,28 +166,28 @@ pub fn Report.who_would_break_at(self, endpoint: Str, field: Str, change: Change
     }
   }
 
-  claim (fails UnknownEndpoint) == not @unused_at.has(endpoint)
-  claim if @unused_at.has(endpoint) and @has_mentioned_path_at(endpoint, field) {
+  claim (fails UnknownEndpoint) == not @lists(endpoint)
+  claim if @lists(endpoint) and @has_mentioned_path_at(endpoint, field) {
     succeeds == (change is not :becomes(text) or value.parse(text) returns _)
   }
 
   @check_listed(endpoint)
   replacement = new_value(change)
   path = @used_path_at(endpoint, field) else return []
-  @examples_at(endpoint)
-    .filter(example => impact.rejects(example.reply, path, replacement))
-    .map(example => example.id)
+  @entries_at(endpoint)
+    .filter(entry => impact.rejects(entry.example.reply, path, replacement))
+    .map(entry => entry.example.id)
 }
 
 fn Report.check_listed(self, endpoint: Str) fails UnknownEndpoint {
-  if not @unused_at.has(endpoint) { fail UnknownEndpoint { endpoint } }
+  if not (@endpoints is some(listed) and listed.has(endpoint)) { fail UnknownEndpoint { endpoint } }
 }
 
 // Returns a field's path, or none if it's unused at the endpoint. A field that a reply there had is
 // either unused there, or mentioned by an example that counts there. So any other is unknown. A
 // list's items are known wherever there's a list, even if nobody relies on them.
 fn Report.used_path_at(self, endpoint: Str, field: Str) -> List<Step>? fails UnknownField {
-  require @unused_at.has(endpoint)
+  proved require @lists(endpoint)
 
   claim if @has_mentioned_path_at(endpoint, field) { succeeds }
   claim every path: List<Step> {
@@ -191,7 +195,7 @@ fn Report.used_path_at(self, endpoint: Str, field: Str) -> List<Step>? fails Unk
       if result is some(found) {
         found == path
       } else {
-        not is_mentioned_at(path, endpoint, @examples, @placements)
+        not is_mentioned_at(path, endpoint, @entries)
       }
     }
   }
@@ -200,29 +204,29 @@ fn Report.used_path_at(self, endpoint: Str, field: Str) -> List<Step>? fails Unk
   path = @paths.get(field) else fail UnknownField { field, endpoint }
   proof only_path_with_its_text(path)
   is_known = @lists_at[endpoint].has(path)
-    or @examples_at(endpoint)
-      .any(example => relies_on(example, path) or usage.empty_lists([example]).has(path))
+    or @entries_at(endpoint)
+      .any(entry => relies_on(entry, path) or usage.empty_lists([entry]).has(path))
 
   if not is_known { fail UnknownField { field, endpoint } }
   path
 }
 
-fn Report.examples_at(self, endpoint: Str) -> List<read Example> {
-  claim every i, example in @examples {
-    if could_belong(@placements[i], endpoint) {
-      any each in result { identical(each, example) }
+fn Report.entries_at(self, endpoint: Str) -> List<read Entry> {
+  claim every entry in @entries {
+    if could_belong(entry.placement, endpoint) {
+      any each in result { identical(each, entry) }
     }
   }
 
   claim every each in result {
-    any i, example in @examples {
-      could_belong(@placements[i], endpoint) and identical(each, example)
+    any entry in @entries {
+      could_belong(entry.placement, endpoint) and identical(each, entry)
     }
   }
 
-  var found = List<read Example>()
-  for i, example in @examples {
-    if @placements[i].counts_at(endpoint) { found.push(example) }
+  var found = List<read Entry>()
+  for entry in @entries {
+    if entry.placement.counts_at(endpoint) { found.push(entry) }
   }
 
   found

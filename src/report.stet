@@ -11,6 +11,7 @@ import ./path { Step, only_path_with_its_text, path_text, place_name, spelling }
 import ./placement { Placement }
 import ./printing { on_one_line }
 import ./replay { Verdict }
+import ./turn { Entry, Turn, examples_in }
 import ./unseen
 import ./usage { Sightings, is_mentioned, is_unmentioned, mentions }
 import ./value { Value }
@@ -49,8 +50,8 @@ pub type Report {
   // reply.
   pub readonly unseen_unplaced: Map<Text, ExampleId>,
 
-  examples: List<Example>,
-  placements: List<Placement>,  // There's one for each example, even one that was skipped.
+  endpoints: Set<Text>?,  // It's none if the report was made without endpoints.
+  entries: List<Entry>,   // There's one for each example, even one that was skipped.
 
   // Each path that a contract mentions, and the items of each list in a contract or a reply.
   paths: Map<Text, List<Step>>,
@@ -58,24 +59,26 @@ pub type Report {
   // The items of each list in the replies at each endpoint.
   lists_at: Map<Text, Set<List<Step>>>,
 }
-  claim every field, _ in @unused { is_unmentioned(field, @examples) }
-  claim is_index_of(@paths, @examples)
-  claim @placements.size == @examples.size
-  claim @outcomes.size + @skipped == @examples.size
+  claim every field, _ in @unused { is_unmentioned(field, examples_in(@entries)) }
+  claim is_index_of(@paths, examples_in(@entries))
+  claim @outcomes.size + @skipped == @entries.size
+  claim every endpoint: Text { @unused_at.has(endpoint) == @lists(endpoint) }
 
   // Nothing is called unused while an example that could belong there relies on it.
   claim every endpoint, fields in @unused_at {
-    every field, _ in fields { is_unmentioned_at(field, endpoint, @examples, @placements) }
+    every field, _ in fields { is_unmentioned_at(field, endpoint, @entries) }
   }
 
   claim every endpoint: Text {
-    @unused_endpoints.has(endpoint)
-      == (@unused_at.has(endpoint) and not is_called(endpoint, @placements))
+    @unused_endpoints.has(endpoint) == (@lists(endpoint) and not is_called(endpoint, @entries))
   }
 
 // The examples that a report's answers are about.
-pub spec fn examples_of(report: Report) -> [Example] { report.examples }
-pub spec fn placements_of(report: Report) -> [Placement] { report.placements }
+pub spec fn entries_of(report: Report) -> [Entry] { report.entries }
+
+spec fn Report.lists(self, endpoint: Str) -> Bool {
+  @endpoints is some(listed) and listed.has(endpoint)
+}
 
 // Whether the map has each path that the examples mention, under its own text.
 spec fn is_index_of(index: Map<Text, List<Step>>, examples: [Example]) -> Bool {
@@ -86,41 +89,52 @@ spec fn is_index_of(index: Map<Text, List<Step>>, examples: [Example]) -> Bool {
   }
 }
 
+// `sightings` has what all the replies had, and `sightings_at` those at each of the endpoints.
 pub fn new(
-  take examples: List<Example>,
-  take placements: List<Placement>,
-  are_verified: [Bool],
-  take outcomes: List<Outcome>,
+  take turns: List<Turn>,
+  take endpoints: Set<Text>?,
+  take contradictions: List<Contradiction>,
   sightings: Sightings,
   sightings_at: Map<Text, Sightings>,
 ) -> Report {
-  require placements.size == examples.size, are_verified.size == examples.size
-  require outcomes.size <= examples.size
-
-  paths = index_paths(examples, sightings)
-  never_had = unseen.find(examples, placements, are_verified, sightings, sightings_at)
+  never_had = unseen.find(turns, sightings, sightings_at)
+  (entries, outcomes) = split(turns)
   Report {
-    skipped: examples.size - outcomes.size,
-    contradictions: contradictions.find(examples),
-    unused: sightings.unused(examples),
-    unused_at: unused_at_each(sightings_at, examples, placements),
-    unused_endpoints: uncalled(sightings_at.keys(), placements),
+    skipped: entries.size - outcomes.size,
+    contradictions,
+    unused: sightings.unused(entries),
+    unused_at: unused_at_each(sightings_at, entries),
+    unused_endpoints: uncalled(endpoints?.keys() else [], entries),
     unseen: never_had.overall,
     unseen_at: never_had.at,
     unseen_unplaced: never_had.unplaced,
-    outcomes,
-    examples,
-    placements,
-    paths,
+    paths: index_paths(entries, sightings),
     lists_at: Map.of(sightings_at.keys(), name => (copy name, copy sightings_at[name].lists)),
+    outcomes,
+    endpoints,
+    entries,
   }
 }
 
-fn index_paths(examples: [Example], sightings: Sightings) -> Map<Text, List<Step>> {
-  claim is_index_of(result, examples)
+// Every turn gives an entry, and one that wasn't skipped gives an outcome too.
+fn split(take turns: List<Turn>) -> (List<Entry>, List<Outcome>) {
+  var entries = List<Entry>(), outcomes = List<Outcome>()
+  for turn in take turns {
+    if take turn.verdict is some(verdict) {
+      outcomes.push(Outcome { example: turn.example.id, verdict, placement: turn.placement })
+    }
 
-  var paths = usage.mentioned_paths(examples)
-  paths.add_all(usage.empty_lists(examples))
+    entries.push(Entry { example: turn.example, placement: turn.placement })
+  }
+
+  (entries, outcomes)
+}
+
+fn index_paths(entries: [Entry], sightings: Sightings) -> Map<Text, List<Step>> {
+  claim is_index_of(result, examples_in(entries))
+
+  var paths = usage.mentioned_paths(entries)
+  paths.add_all(usage.empty_lists(entries))
   paths.add_all(sightings.lists)
 
   var index = Map<Text, List<Step>>()

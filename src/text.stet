@@ -60,7 +60,7 @@ fn Report.contradiction_section(self) -> List<Text> {
 
 // With endpoints, a section for each takes the place of the one for the whole service.
 fn Report.unused_sections(self) -> List<Text> {
-  if @placements.any(placement => placement is :not_asked) {
+  if @endpoints is none {
     return section("Fields that nobody relies on:", unused_lines(@unused))
   }
 
@@ -83,8 +83,8 @@ fn Report.uncalled_section(self) -> List<Text> {
 
 fn Report.unplaced_section(self) -> List<Text> {
   var unplaced = List<Text>()
-  for i, example in @examples {
-    if @placements[i].problem() is some(problem) { unplaced.push("{example.id}: {problem}") }
+  for entry in @entries {
+    if entry.placement.problem() is some(problem) { unplaced.push("{entry.example.id}: {problem}") }
   }
 
   section("Examples with no endpoint:", unplaced)

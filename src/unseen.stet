@@ -1,10 +1,10 @@
 // Finds the fields that verified examples mention and no reply had. What a caller needs of such a
 // field was never tested, so it may have been renamed or misspelled.
 
-import ./contract { Example, ExampleId }
+import ./contract { ExampleId }
 import ./path { Step, path_text, spelling }
-import ./placement { Placement }
 import ./shape { Shape }
+import ./turn { Turn }
 import ./usage { Sightings, mentions }
 
 // Each map has its fields in the order written, each with the first example that mentions it.
@@ -15,17 +15,9 @@ pub data Unseen {
 }
 
 // `seen` has the fields of all the replies, and `seen_at` those at each endpoint that's listed.
-pub fn find(
-  examples: [Example],
-  placements: [Placement],
-  are_verified: [Bool],
-  seen: Sightings,
-  seen_at: Map<Text, Sightings>,
-) -> Unseen {
-  require placements.size == examples.size, are_verified.size == examples.size
-
-  claim every i, example in examples {
-    if are_verified[i] { result.covers(example.reply, placements[i], seen, seen_at) }
+pub fn find(turns: [Turn], seen: Sightings, seen_at: Map<Text, Sightings>) -> Unseen {
+  claim every turn in turns {
+    if turn.verdict is some(:verified) { result.covers(turn, seen, seen_at) }
   }
 
   var found = Unseen {
@@ -34,19 +26,18 @@ pub fn find(
     unplaced: Map(),
   }
 
-  for i, example in examples {
-    invariant every done in 0..i {
-      if are_verified[done] {
-        found.covers(examples[done].reply, placements[done], seen, seen_at)
-      }
+  for i, turn in turns {
+    invariant every done in turns[..i] {
+      if done.verdict is some(:verified) { found.covers(done, seen, seen_at) }
     }
 
-    if not are_verified[i] { continue }
+    if turn.verdict is not some(:verified) { continue }
 
+    example = turn.example
     var paths = Set<List<Step>>()
     usage.add_mentions(example.reply, [], edit paths)
     add_unseen(paths, example.id, seen, edit found.overall)
-    if placements[i] is :at(endpoint) {
+    if turn.placement is :at(endpoint) {
       add_unseen(paths, example.id, seen_at[endpoint], edit found.at[endpoint])
     } else {
       add_unseen(paths, example.id, seen, edit found.unplaced)
@@ -57,15 +48,10 @@ pub fn find(
 }
 
 // Whether what's unseen of one example is listed both for the whole service and where it's placed.
-spec fn Unseen.covers(
-  self,
-  shape: Shape,
-  placement: Placement,
-  seen: Sightings,
-  seen_at: Map<Text, Sightings>,
-) -> Bool {
+spec fn Unseen.covers(self, turn: Turn, seen: Sightings, seen_at: Map<Text, Sightings>) -> Bool {
+  shape = turn.example.reply
   has_all_unseen(@overall, shape, seen)
-    and if placement is :at(endpoint) {
+    and if turn.placement is :at(endpoint) {
       @at.get(endpoint) is some(fields)
         and seen_at.get(endpoint) is some(seen_there)
         and has_all_unseen(fields, shape, seen_there)

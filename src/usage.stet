@@ -3,6 +3,7 @@
 import ./contract { Example, ExampleId }
 import ./path { Step, only_path_with_its_text, path_text, spelling }
 import ./shape { Shape }
+import ./turn { Entry, examples_in }
 import ./value { Value }
 
 // The fields that replies have had so far, each with the first example whose reply had it. The
@@ -72,7 +73,9 @@ pub spec fn has_field(found: Value, path: [Step]) -> Bool {
   }
 }
 
-pub fn Sightings.unused(self, examples: [Example]) -> Map<Text, ExampleId> {
+pub fn Sightings.unused(self, entries: [Entry]) -> Map<Text, ExampleId> {
+  spec examples = examples_in(entries)
+
   claim every field, _ in result {
     any path, _ in @first_seen_in {
       field == path_text(path) and not is_mentioned(path, examples)
@@ -85,7 +88,7 @@ pub fn Sightings.unused(self, examples: [Example]) -> Map<Text, ExampleId> {
     is_mentioned(path, examples) or result.has(path_text(path))
   }
 
-  mentioned = mentioned_paths(examples)
+  mentioned = mentioned_paths(entries)
   prove every path, _ in @first_seen_in {
     if not mentioned.has(path) { is_unmentioned(spelling(path), examples) }
   } by {
@@ -105,11 +108,11 @@ pub fn Sightings.except(self, is_used: fn(List<Step>) -> Bool) -> Map<Text, Exam
   unused
 }
 
-pub fn mentioned_paths(examples: [Example]) -> Set<List<Step>> {
-  claim every path: List<Step> { result.has(path) == is_mentioned(path, examples) }
+pub fn mentioned_paths(entries: [Entry]) -> Set<List<Step>> {
+  claim every path: List<Step> { result.has(path) == is_mentioned(path, examples_in(entries)) }
 
   var paths = Set<List<Step>>()
-  for example in examples { add_mentions(example.reply, [], edit paths) }
+  for entry in entries { add_mentions(entry.example.reply, [], edit paths) }
   paths
 }
 
@@ -134,9 +137,9 @@ pub fn add_mentions(shape: Shape, at: [Step], edit paths: Set<List<Step>>) {
 
 // Returns the path of the items of each list that has to be empty. Those aren't mentions, since no
 // change to the items could matter.
-pub fn empty_lists(examples: [Example]) -> Set<List<Step>> {
+pub fn empty_lists(entries: [Entry]) -> Set<List<Step>> {
   var paths = Set<List<Step>>()
-  for example in examples { add_empty_lists(example.reply, [], edit paths) }
+  for entry in entries { add_empty_lists(entry.example.reply, [], edit paths) }
   paths
 }
 

@@ -7,34 +7,23 @@ spec fn could_belong(placement: Placement, endpoint: Str) -> Bool {
   not (placement is :at(other) and other != endpoint)
 }
 
-spec fn is_called(endpoint: Str, placements: [Placement]) -> Bool {
-  any placement in placements { could_belong(placement, endpoint) }
+spec fn is_called(endpoint: Str, entries: [Entry]) -> Bool {
+  any entry in entries { could_belong(entry.placement, endpoint) }
 }
 
-pub spec fn is_mentioned_at(
-  path: [Step],
-  endpoint: Str,
-  examples: [Example],
-  placements: [Placement],
-) -> Bool {
-  any i, example in examples {
-    i < placements.size and could_belong(placements[i], endpoint) and mentions(example.reply, path)
+pub spec fn is_mentioned_at(path: [Step], endpoint: Str, entries: [Entry]) -> Bool {
+  any entry in entries {
+    could_belong(entry.placement, endpoint) and mentions(entry.example.reply, path)
   }
 }
 
 // Whether no example that could belong there mentions the field with this text, or anything beneath
 // it.
-spec fn is_unmentioned_at(
-  field: [u8],
-  endpoint: Str,
-  examples: [Example],
-  placements: [Placement],
-) -> Bool {
+spec fn is_unmentioned_at(field: [u8], endpoint: Str, entries: [Entry]) -> Bool {
   every path: List<Step> {
     if spelling(path) == field {
-      not is_mentioned_at(path, endpoint, examples, placements) and every beneath: List<Step> {
-        not is_mentioned_at(path + beneath, endpoint, examples, placements)
-      }
+      not is_mentioned_at(path, endpoint, entries)
+        and every beneath: List<Step> { not is_mentioned_at(path + beneath, endpoint, entries) }
     }
   }
 }
@@ -45,34 +34,33 @@ spec fn are_unused_at(
   fields: Map<Text, ExampleId>,
   endpoint: Str,
   seen: Sightings,
-  examples: [Example],
-  placements: [Placement],
+  entries: [Entry],
 ) -> Bool {
   (every field, _ in fields {
     any path: List<Step> {
       field.bytes == spelling(path)
         and seen.has(path)
-        and not is_mentioned_at(path, endpoint, examples, placements)
+        and not is_mentioned_at(path, endpoint, entries)
     }
   })
     and every path: List<Step> {
-      if seen.has(path) and not is_mentioned_at(path, endpoint, examples, placements) {
+      if seen.has(path) and not is_mentioned_at(path, endpoint, entries) {
         any field, _ in fields { field.bytes == spelling(path) }
       }
     }
 }
 
 spec fn Report.is_mentioned_at_by(self, endpoint: Str, id: ExampleId, path: [Step]) -> Bool {
-  any i, example in @examples {
-    could_belong(@placements[i], endpoint) and example.id == id and mentions(example.reply, path)
+  any entry in @entries {
+    could_belong(entry.placement, endpoint)
+      and entry.example.id == id
+      and mentions(entry.example.reply, path)
   }
 }
 
 spec fn Report.has_mentioned_path_at(self, endpoint: Str, field: [u8]) -> Bool {
   any path: List<Step> {
-    spelling(path) == field
-      and path.size > 0
-      and is_mentioned_at(path, endpoint, @examples, @placements)
+    spelling(path) == field and path.size > 0 and is_mentioned_at(path, endpoint, @entries)
   }
 }
 
@@ -80,38 +68,32 @@ proof fn unused_by_any_reading(
   fields: Map<Text, ExampleId>,
   endpoint: Str,
   seen: Sightings,
-  examples: [Example],
-  placements: [Placement],
+  entries: [Entry],
 ) {
-  require are_unused_at(fields, endpoint, seen, examples, placements)
-  claim every field, _ in fields { is_unmentioned_at(field, endpoint, examples, placements) }
+  require are_unused_at(fields, endpoint, seen, entries)
+  claim every field, _ in fields { is_unmentioned_at(field, endpoint, entries) }
 
   prove every path: List<Step> {
-    if not is_mentioned_at(path, endpoint, examples, placements) {
-      is_unmentioned_at(spelling(path), endpoint, examples, placements)
+    if not is_mentioned_at(path, endpoint, entries) {
+      is_unmentioned_at(spelling(path), endpoint, entries)
     }
   } by {
-    unmentioned_at_by_any_reading(path, endpoint, examples, placements)
+    unmentioned_at_by_any_reading(path, endpoint, entries)
   }
 }
 
-proof fn unmentioned_at_by_any_reading(
-  unused: [Step],
-  endpoint: Str,
-  examples: [Example],
-  placements: [Placement],
-) {
-  claim if not is_mentioned_at(unused, endpoint, examples, placements) {
-    is_unmentioned_at(spelling(unused), endpoint, examples, placements)
+proof fn unmentioned_at_by_any_reading(unused: [Step], endpoint: Str, entries: [Entry]) {
+  claim if not is_mentioned_at(unused, endpoint, entries) {
+    is_unmentioned_at(spelling(unused), endpoint, entries)
   }
 
   only_path_with_its_text(unused)
-  prove every example in examples {
+  prove every entry in entries {
     every beneath: List<Step> {
-      if mentions(example.reply, unused + beneath) { mentions(example.reply, unused) }
+      if mentions(entry.example.reply, unused + beneath) { mentions(entry.example.reply, unused) }
     }
   } by {
-    usage.mentioning_a_field_mentions_its_parents(example.reply, unused, beneath)
+    usage.mentioning_a_field_mentions_its_parents(entry.example.reply, unused, beneath)
   }
 }
 
