@@ -1,10 +1,28 @@
-// Works out from the contracts whom a change to one field, or to a list's items, would break.
+// Works out from the contracts who relies on one field, or on a list's items, and whom a change to
+// it would break.
 
 import ./matching { mismatches }
 import ./path { Step }
 import ./shape { Shape, satisfies }
 import ./usage { mentions }
 import ./value { Value }
+
+// Whether the shape mentions the path. It follows just that path, since a question asks every
+// example.
+pub fn relies_on(shape: Shape, path: [Step]) -> Bool {
+  claim result == mentions(shape, path)
+
+  step = path.first() else return true
+  rest = path[1..]
+  match (shape, step) {
+    (:object(fields), :field(name)) =>
+      fields.any(field => field.name == name and relies_on(field.shape, rest))
+    (:items(shapes), :any_item) => shapes.any(inner => relies_on(inner, rest))
+    (:each(inner, _), :any_item) => relies_on(inner, rest)
+    (:nullable(inner), _) => relies_on(inner, path)
+    else => false
+  }
+}
 
 // Whether the shape objects to the field at `path` holding `replacement`, or to its being missing
 // if that's none. A path that ends in `any_item` is all of a list's items.

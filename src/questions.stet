@@ -36,13 +36,7 @@ pub fn Report.who_relies_on(self, field: Str) -> List<ExampleId> fails UnknownFi
 
   claim if @has_mentioned_path(field) { succeeds }
 
-  @examples_where(field, relies_on)
-}
-
-fn relies_on(entry: Entry, path: [Step]) -> Bool {
-  claim result == mentions(entry.example.reply, path)
-
-  usage.mentioned_paths([entry]).has(path)
+  @examples_where(field, (entry, path) => relies_on(entry.example.reply, path))
 }
 
 // Returns the examples that wouldn't accept a change to a field. It goes by the contracts, so it
@@ -138,7 +132,9 @@ pub fn Report.who_relies_on_at(self, endpoint: Str, field: Str) -> List<ExampleI
 
   @check_listed(endpoint)
   path = @used_path_at(endpoint, field) else return []
-  @entries_at(endpoint).filter(entry => relies_on(entry, path)).map(entry => entry.example.id)
+  @entries_at(endpoint)
+    .filter(entry => relies_on(entry.example.reply, path))
+    .map(entry => entry.example.id)
 }
 
 // Answers as `who_would_break` does, over just the examples that count at an endpoint.
@@ -205,7 +201,7 @@ fn Report.used_path_at(self, endpoint: Str, field: Str) -> List<Step>? fails Unk
   proof only_path_with_its_text(path)
   is_known = @lists_at[endpoint].has(path)
     or @entries_at(endpoint)
-      .any(entry => relies_on(entry, path) or usage.empty_lists([entry]).has(path))
+      .any(entry => relies_on(entry.example.reply, path) or usage.empty_lists([entry]).has(path))
 
   if not is_known { fail UnknownField { field, endpoint } }
   path

@@ -6,7 +6,7 @@ import json
 import ./abridging
 import ./contract { Example, ExampleId }
 import ./contradictions { Contradiction }
-import ./impact { can_spoil }
+import ./impact { can_spoil, relies_on }
 import ./path { Step, only_path_with_its_text, path_text, place_name, spelling }
 import ./placement { Placement }
 import ./printing { on_one_line }
