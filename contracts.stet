@@ -104,12 +104,14 @@ fn replay_all<State: Owned, E: Shown>(
 
   var turns = List<Turn>(), sightings = usage.Sightings.new()
   var sightings_at = Map.of(endpoints?.keys() else [], name => (copy name, usage.Sightings.new()))
-  for example in take examples {
+  turns.reserve(examples.size)
+  for each in take examples {
     // The fields that have been seen are just those of the replies so far.
     invariant every path: List<Step> {
-      sightings.has(path) == any value.parse returned reply { usage.has_field(reply, path) }
+      sightings.has_field(path) == any value.parse returned reply { usage.has_field(reply, path) }
     }
 
+    example = Frozen.of(each)
     placement: Placement = if endpoints is some(listed) {
       place(example.request, listed, route)
     } else {
@@ -123,8 +125,8 @@ fn replay_all<State: Owned, E: Shown>(
 
     run = replay.replay(example, set_up, respond)
     if run.reply is some(reply) {
-      sightings.add(reply, example.id)
-      if placement is :at(endpoint) { sightings_at[endpoint].add(reply, example.id) }
+      sightings.add(reply, example)
+      if placement is :at(endpoint) { sightings_at[endpoint].add(reply, example) }
     }
 
     turns.push(Turn { example, placement, verdict: run.verdict })

@@ -7,11 +7,11 @@ import ./src/contradictions { are_complete, are_real }
 import ./src/matching { mismatches }
 import ./src/path { Step, path_text, spelling }
 import ./src/replay
-import ./src/report { entries_of, had_field_at, is_mentioned_at }
+import ./src/report { entries_of, had_field_at }
 import ./src/shape { Shape, satisfies }
 import ./src/turn { examples_in }
 import ./src/unseen { is_listed }
-import ./src/usage { has_field, is_mentioned, is_unmentioned, mentions }
+import ./src/usage { has_field, is_mentioned, is_mentioned_at, is_unmentioned, mentions }
 import ./src/value { Value }
 
 // Whether two replies differ only in fields, at any depth, that the shape doesn't name.

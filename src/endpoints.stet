@@ -5,73 +5,50 @@ part of report
 // `sightings` has the fields of the replies at each endpoint that's listed.
 fn unused_at_each(
   sightings: Map<Text, Sightings>,
-  entries: [Entry],
+  known: KnownPaths,
 ) -> Map<Text, Map<Text, ExampleId>> {
   claim every endpoint: Text { result.has(endpoint) == sightings.has(endpoint) }
   claim every endpoint, fields in result {
-    are_unused_at(fields, endpoint, sightings[endpoint], entries)
-  }
-
-  claim every endpoint, fields in result {
-    every field, _ in fields { is_unmentioned_at(field, endpoint, entries) }
-  } by {
-    unused_by_any_reading(fields, endpoint, sightings[endpoint], entries)
+    are_unused_at(fields, endpoint, sightings[endpoint], known)
   }
 
   var unused = Map<Text, Map<Text, ExampleId>>()
-  if sightings.is_empty() { return unused }
-
-  mentioned = gather_mentions(entries)
   for endpoint, seen in sightings {
     invariant every done: Text {
       unused.has(done) == (sightings.has(done) and not _rest.has(done))
     }
 
-    unused[endpoint] = unused_at_one(endpoint, seen, mentioned)
+    unused[endpoint] = unused_at_one(endpoint, seen, known)
   }
 
   unused
 }
 
-fn unused_at_one(endpoint: Str, seen: Sightings, mentioned: Mentions) -> Map<Text, ExampleId> {
-  claim every field, _ in result {
+fn unused_at_one(endpoint: Str, seen: Sightings, known: KnownPaths) -> Map<Text, ExampleId> {
+  claim are_unused_at(result, endpoint, seen, known)
+
+  seen.except(path => known.mentions_at(endpoint, path))
+}
+
+// Whether the map has just the fields that were seen, and that aren't mentioned there.
+spec fn are_unused_at(
+  fields: Map<Text, ExampleId>,
+  endpoint: Str,
+  seen: Sightings,
+  known: KnownPaths,
+) -> Bool {
+  (every field, _ in fields {
     any path: List<Step> {
-      field.bytes == spelling(path) and seen.has(path) and not mentioned.has(endpoint, path)
+      field.bytes == spelling(path)
+        and seen.has_field(path)
+        and not known.mentions_at(endpoint, path)
     }
-  }
-
-  claim every path: List<Step> {
-    if seen.has(path) and not mentioned.has(endpoint, path) {
-      any field, _ in result { field.bytes == spelling(path) }
+  })
+    and every path: List<Step> {
+      if seen.has_field(path) and not known.mentions_at(endpoint, path) {
+        any field, _ in fields { field.bytes == spelling(path) }
+      }
     }
-  }
-
-  seen.except(path => mentioned.has(endpoint, path))
-}
-
-// What unplaced examples mention is kept once, since a copy for each endpoint would cost the
-// product of their numbers.
-type Mentions { placed: Map<Text, Set<List<Step>>>, unplaced: Set<List<Step>> }
-
-fn Mentions.has(self, endpoint: Str, path: [Step]) -> Bool {
-  @unplaced.has(path) or (@placed.get(endpoint) is some(paths) and paths.has(path))
-}
-
-fn gather_mentions(entries: [Entry]) -> Mentions {
-  claim every endpoint: Text, path: List<Step> {
-    result.has(endpoint, path) == is_mentioned_at(path, endpoint, entries)
-  }
-
-  var found = Mentions { placed: Map(), unplaced: Set() }
-  for entry in entries {
-    if entry.placement is :at(endpoint) {
-      usage.add_mentions(entry.example.reply, [], edit found.placed.get_or_insert(endpoint, Set()))
-    } else {
-      usage.add_mentions(entry.example.reply, [], edit found.unplaced)
-    }
-  }
-
-  found
 }
 
 fn uncalled(endpoints: [Text], entries: [Entry]) -> List<Text> {

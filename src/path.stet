@@ -49,6 +49,9 @@ pub fn without_positions(path: Str) -> Text {
   out
 }
 
+// Whether the path names a field, and not a list's items or the whole reply.
+pub fn is_field(path: [Step]) -> Bool { path.last() is some(:field(_)) }
+
 // Names a place in a message, where the empty path wouldn't show.
 pub fn place_name(path: Str) -> Str {
   if path.is_empty() { "the reply" } else { path }

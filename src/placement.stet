@@ -16,6 +16,11 @@ pub fn Placement.counts_at(self, endpoint: Str) -> Bool {
   self is not :at(name) or name == endpoint
 }
 
+// Only an example that's placed at another endpoint is known not to belong to this one.
+pub spec fn could_belong(placement: Placement, endpoint: Str) -> Bool {
+  not (placement is :at(other) and other != endpoint)
+}
+
 // Says why an example is unplaced, if it is.
 pub fn Placement.problem(self) -> Text? {
   match self {

@@ -36,7 +36,7 @@ pub fn Report.who_relies_on(self, field: Str) -> List<ExampleId> fails UnknownFi
 
   claim if @has_mentioned_path(field) { succeeds }
 
-  @examples_where(field, (entry, path) => relies_on(entry.example.reply, path))
+  @examples_where(none, field, relies_on)
 }
 
 // Returns the examples that wouldn't accept a change to a field. It goes by the contracts, so it
@@ -73,34 +73,7 @@ pub fn Report.who_would_break(self, field: Str, change: Change) -> List<ExampleI
   }
 
   replacement = new_value(change)
-  @examples_where(field, (entry, path) => impact.rejects(entry.example.reply, path, replacement))
-}
-
-fn new_value(change: Change) -> Value? fails json.Error {
-  match change {
-    :removed => none
-    :becomes(text) => value.parse(text)
-  }
-}
-
-fn Report.examples_where(self, field: Str, test: fn(Entry, [Step]) -> Bool) -> List<ExampleId>
-    fails UnknownField {
-  if @unused.has(field) { return [] }
-  path = @paths.get(field) else fail UnknownField { field }
-  proof only_path_with_its_text(path)
-  @entries.filter_map(entry => if test(entry, path) { some(entry.example.id) } else { none })
-}
-
-spec fn Report.is_mentioned_by(self, id: ExampleId, path: [Step]) -> Bool {
-  any entry in @entries {
-    entry.example.id == id and mentions(entry.example.reply, path)
-  }
-}
-
-spec fn Report.has_mentioned_path(self, field: [u8]) -> Bool {
-  any path: List<Step> {
-    spelling(path) == field and path.size > 0 and is_mentioned(path, examples_in(@entries))
-  }
+  @examples_where(none, field, (shape, path) => impact.rejects(shape, path, replacement))
 }
 
 // Returns the examples that count at an endpoint: those placed there, and all the unplaced ones.
@@ -115,7 +88,11 @@ pub fn Report.who_calls(self, endpoint: Str) -> List<ExampleId> fails UnknownEnd
   }
 
   @check_listed(endpoint)
-  @entries_at(endpoint).map(entry => entry.example.id)
+  @entries.filter_map(entry => if entry.placement.counts_at(endpoint) {
+    some(entry.example.id)
+  } else {
+    none
+  })
 }
 
 // Answers as `who_relies_on` does, over just the examples that count at an endpoint.
@@ -131,10 +108,7 @@ pub fn Report.who_relies_on_at(self, endpoint: Str, field: Str) -> List<ExampleI
   claim if @lists(endpoint) and @has_mentioned_path_at(endpoint, field) { succeeds }
 
   @check_listed(endpoint)
-  path = @used_path_at(endpoint, field) else return []
-  @entries_at(endpoint)
-    .filter(entry => relies_on(entry.example.reply, path))
-    .map(entry => entry.example.id)
+  @examples_where(endpoint, field, relies_on)
 }
 
 // Answers as `who_would_break` does, over just the examples that count at an endpoint.
@@ -169,61 +143,47 @@ pub fn Report.who_would_break_at(self, endpoint: Str, field: Str, change: Change
 
   @check_listed(endpoint)
   replacement = new_value(change)
-  path = @used_path_at(endpoint, field) else return []
-  @entries_at(endpoint)
-    .filter(entry => impact.rejects(entry.example.reply, path, replacement))
-    .map(entry => entry.example.id)
+  @examples_where(endpoint, field, (shape, path) => impact.rejects(shape, path, replacement))
 }
 
 fn Report.check_listed(self, endpoint: Str) fails UnknownEndpoint {
   if not (@endpoints is some(listed) and listed.has(endpoint)) { fail UnknownEndpoint { endpoint } }
 }
 
-// Returns a field's path, or none if it's unused at the endpoint. A field that a reply there had is
-// either unused there, or mentioned by an example that counts there. So any other is unknown. A
-// list's items are known wherever there's a list, even if nobody relies on them.
-fn Report.used_path_at(self, endpoint: Str, field: Str) -> List<Step>? fails UnknownField {
-  proved require @lists(endpoint)
-
-  claim if @has_mentioned_path_at(endpoint, field) { succeeds }
-  claim every path: List<Step> {
-    if succeeds and spelling(path) == field.bytes {
-      if result is some(found) {
-        found == path
-      } else {
-        not is_mentioned_at(path, endpoint, @entries)
-      }
-    }
+fn new_value(change: Change) -> Value? fails json.Error {
+  match change {
+    :removed => none
+    :becomes(text) => value.parse(text)
   }
-
-  if @unused_at[endpoint].has(field) { return none }
-  path = @paths.get(field) else fail UnknownField { field, endpoint }
-  proof only_path_with_its_text(path)
-  is_known = @lists_at[endpoint].has(path)
-    or @entries_at(endpoint)
-      .any(entry => relies_on(entry.example.reply, path) or usage.empty_lists([entry]).has(path))
-
-  if not is_known { fail UnknownField { field, endpoint } }
-  path
 }
 
-fn Report.entries_at(self, endpoint: Str) -> List<read Entry> {
-  claim every entry in @entries {
-    if could_belong(entry.placement, endpoint) {
-      any each in result { identical(each, entry) }
-    }
-  }
+// Returns the examples whose shapes pass a test of the field's path, from those that count at the
+// endpoint, or from all of them if that's none. Only a shape that mentions the path may pass.
+fn Report.examples_where(
+  self,
+  endpoint: Str?,
+  field: Str,
+  test: fn(Shape, [Step]) -> Bool,
+) -> List<ExampleId> fails UnknownField {
+  unused = if endpoint is some(name) { @unused_at[name] } else { @unused }
+  if unused.has(field) { return [] }
 
-  claim every each in result {
-    any entry in @entries {
-      could_belong(entry.placement, endpoint) and identical(each, entry)
-    }
-  }
+  path = @known.find(endpoint, field) else fail UnknownField { field, endpoint }
+  proof only_path_with_its_text(path)
+  @entries.filter_map(entry => {
+    counts = endpoint is not some(name) or entry.placement.counts_at(name)
+    if counts and test(entry.example.reply, path) { some(entry.example.id) } else { none }
+  })
+}
 
-  var found = List<read Entry>()
-  for entry in @entries {
-    if entry.placement.counts_at(endpoint) { found.push(entry) }
+spec fn Report.is_mentioned_by(self, id: ExampleId, path: [Step]) -> Bool {
+  any entry in @entries {
+    entry.example.id == id and mentions(entry.example.reply, path)
   }
+}
 
-  found
+spec fn Report.has_mentioned_path(self, field: [u8]) -> Bool {
+  any path: List<Step> {
+    spelling(path) == field and path.size > 0 and is_mentioned(path, examples_in(@entries))
+  }
 }

@@ -7,13 +7,15 @@ import ./abridging
 import ./contract { Example, ExampleId }
 import ./contradictions { Contradiction }
 import ./impact { can_spoil, relies_on }
+import ./known { KnownPaths }
 import ./path { Step, only_path_with_its_text, path_text, place_name, spelling }
-import ./placement { Placement }
+import ./placement { Placement, could_belong }
 import ./printing { on_one_line }
 import ./replay { Verdict }
+import ./shape { Shape }
 import ./turn { Entry, Turn, examples_in }
 import ./unseen
-import ./usage { Sightings, is_mentioned, is_unmentioned, mentions }
+import ./usage { Sightings, is_mentioned, is_mentioned_at, is_unmentioned, mentions }
 import ./value { Value }
 
 pub data Outcome { example: ExampleId, verdict: Verdict, placement: Placement = :not_asked }
@@ -52,15 +54,10 @@ pub type Report {
 
   endpoints: Set<Text>?,  // It's none if the report was made without endpoints.
   entries: List<Entry>,   // There's one for each example, even one that was skipped.
-
-  // Each path that a contract mentions, and the items of each list in a contract or a reply.
-  paths: Map<Text, List<Step>>,
-
-  // The items of each list in the replies at each endpoint.
-  lists_at: Map<Text, Set<List<Step>>>,
+  known: KnownPaths,
 }
   claim every field, _ in @unused { is_unmentioned(field, examples_in(@entries)) }
-  claim is_index_of(@paths, examples_in(@entries))
+  claim @known.covers(@entries)
   claim @outcomes.size + @skipped == @entries.size
   claim every endpoint: Text { @unused_at.has(endpoint) == @lists(endpoint) }
 
@@ -80,15 +77,6 @@ spec fn Report.lists(self, endpoint: Str) -> Bool {
   @endpoints is some(listed) and listed.has(endpoint)
 }
 
-// Whether the map has each path that the examples mention, under its own text.
-spec fn is_index_of(index: Map<Text, List<Step>>, examples: [Example]) -> Bool {
-  (every field, path in index { field.bytes == spelling(path) }) and every path: List<Step> {
-    if path.size > 0 and is_mentioned(path, examples) {
-      any _, found in index { found == path }
-    }
-  }
-}
-
 // `sightings` has what all the replies had, and `sightings_at` those at each of the endpoints.
 pub fn new(
   take turns: List<Turn>,
@@ -99,26 +87,27 @@ pub fn new(
 ) -> Report {
   never_had = unseen.find(turns, sightings, sightings_at)
   (entries, outcomes) = split(turns)
+  known = KnownPaths.new(entries, sightings, sightings_at)
   Report {
     skipped: entries.size - outcomes.size,
     contradictions,
-    unused: sightings.unused(entries),
-    unused_at: unused_at_each(sightings_at, entries),
+    unused: sightings.except(path => known.mentions(path)),
+    unused_at: unused_at_each(sightings_at, known),
     unused_endpoints: uncalled(endpoints?.keys() else [], entries),
     unseen: never_had.overall,
     unseen_at: never_had.at,
     unseen_unplaced: never_had.unplaced,
-    paths: index_paths(entries, sightings),
-    lists_at: Map.of(sightings_at.keys(), name => (copy name, copy sightings_at[name].lists)),
     outcomes,
     endpoints,
     entries,
+    known,
   }
 }
 
 // Every turn gives an entry, and one that wasn't skipped gives an outcome too.
 fn split(take turns: List<Turn>) -> (List<Entry>, List<Outcome>) {
   var entries = List<Entry>(), outcomes = List<Outcome>()
+  entries.reserve(turns.size)
   for turn in take turns {
     if take turn.verdict is some(verdict) {
       outcomes.push(Outcome { example: turn.example.id, verdict, placement: turn.placement })
@@ -128,22 +117,6 @@ fn split(take turns: List<Turn>) -> (List<Entry>, List<Outcome>) {
   }
 
   (entries, outcomes)
-}
-
-fn index_paths(entries: [Entry], sightings: Sightings) -> Map<Text, List<Step>> {
-  claim is_index_of(result, examples_in(entries))
-
-  var paths = usage.mentioned_paths(entries)
-  paths.add_all(usage.empty_lists(entries))
-  paths.add_all(sightings.lists)
-
-  var index = Map<Text, List<Step>>()
-  for path in paths {
-    proof only_path_with_its_text(path)
-    if not path.is_empty() { index[path_text(path)] = path }
-  }
-
-  index
 }
 
 // Whether every example that was run was verified, and no example contradicts another.

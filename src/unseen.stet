@@ -2,10 +2,10 @@
 // field was never tested, so it may have been renamed or misspelled.
 
 import ./contract { ExampleId }
-import ./path { Step, path_text, spelling }
+import ./path { Step, is_field, path_text, spelling }
 import ./shape { Shape }
 import ./turn { Turn }
-import ./usage { Sightings, mentions }
+import ./usage { Paths, Sightings, mentions }
 
 // Each map has its fields in the order written, each with the first example that mentions it.
 pub data Unseen {
@@ -34,8 +34,8 @@ pub fn find(turns: [Turn], seen: Sightings, seen_at: Map<Text, Sightings>) -> Un
     if turn.verdict is not some(:verified) { continue }
 
     example = turn.example
-    var paths = Set<List<Step>>()
-    usage.add_mentions(example.reply, [], edit paths)
+    var paths = Paths.new()
+    paths.add_shape(example.reply)
     add_unseen(paths, example.id, seen, edit found.overall)
     if turn.placement is :at(endpoint) {
       add_unseen(paths, example.id, seen_at[endpoint], edit found.at[endpoint])
@@ -63,7 +63,7 @@ spec fn Unseen.covers(self, turn: Turn, seen: Sightings, seen_at: Map<Text, Sigh
 // Whether the map has each field that the shape mentions and that wasn't seen.
 spec fn has_all_unseen(fields: Map<Text, ExampleId>, shape: Shape, seen: Sightings) -> Bool {
   every path: List<Step> {
-    if path.last() is some(:field(_)) and mentions(shape, path) and not seen.has(path) {
+    if path.last() is some(:field(_)) and mentions(shape, path) and not seen.has_field(path) {
       is_listed(path, fields)
     }
   }
@@ -74,18 +74,20 @@ pub spec fn is_listed(path: [Step], fields: Map<Text, ExampleId>) -> Bool {
 }
 
 fn add_unseen(
-  paths: Set<List<Step>>,
+  paths: Paths,
   example: ExampleId,
   seen: Sightings,
   edit fields: Map<Text, ExampleId>,
 ) {
   claim every field, _ in old fields { fields.has(field) }
-  claim every path in paths {
-    if path.last() is some(:field(_)) and not seen.has(path) { is_listed(path, fields) }
+  claim every path: List<Step> {
+    if path.last() is some(:field(_)) and paths.mentions(path) and not seen.has_field(path) {
+      is_listed(path, fields)
+    }
   }
 
-  for path in paths {
-    if path.last() is some(:field(_)) and not seen.has(path) {
+  for path, is_mentioned in paths.is_mentioned {
+    if is_mentioned and is_field(path) and not seen.has_field(path) {
       _ = fields.get_or_insert(path_text(path), example)
     }
   }

@@ -1,45 +1,45 @@
-// Works out which fields of the provider's replies nobody relies on.
+// Gathers the paths that replies and contracts have, and works out which fields nobody relies on. A
+// path here is a field or a list's items, and has `any_item` in place of each position in a list.
 
 import ./contract { Example, ExampleId }
-import ./path { Step, only_path_with_its_text, path_text, spelling }
+import ./path { Step, is_field, only_path_with_its_text, path_text, spelling }
+import ./placement { could_belong }
 import ./shape { Shape }
 import ./turn { Entry, examples_in }
 import ./value { Value }
 
-// The fields that replies have had so far, each with the first example whose reply had it. The
-// paths here have `any_item` in place of each position in a list.
-pub type Sightings {
-  first_seen_in: Map<List<Step>, ExampleId>,
+// The paths that replies have had so far, each with the first example whose reply had it. Even an
+// empty list has the path of its items.
+pub type Sightings { first_seen_in: Map<List<Step>, Frozen<Example>> }
 
-  // The path of the items of each list that they've had, even an empty one.
-  pub readonly lists: Set<List<Step>>,
+pub fn Sightings.new() -> Sightings { Sightings { first_seen_in: Map() } }
+
+pub fn Sightings.has_field(self, path: List<Step>) -> Bool {
+  is_field(path) and @first_seen_in.has(path)
 }
 
-pub fn Sightings.new() -> Sightings { Sightings { first_seen_in: Map(), lists: Set() } }
-
-pub fn Sightings.has(self, path: List<Step>) -> Bool { @first_seen_in.has(path) }
-
-pub fn Sightings.add(edit self, reply: Value, example: ExampleId) {
+pub fn Sightings.add(edit self, reply: Value, example: Frozen<Example>) {
   claim every path: List<Step> {
-    @has(path) == ((old self).has(path) or has_field(reply, path))
+    @has_field(path) == ((old self).has_field(path) or has_field(reply, path))
   }
 
   var path = List<Step>()
   @add_below(reply, edit path, example)
 }
 
-fn Sightings.add_below(edit self, found: Value, edit path: List<Step>, example: ExampleId) {
+fn Sightings.add_below(edit self, found: Value, edit path: List<Step>, example: Frozen<Example>) {
   claim path == old path
   claim every seen: List<Step> {
-    @has(seen)
-      == ((old self).has(seen) or (path.is_prefix_of(seen) and has_field(found, seen[path.size..])))
+    @has_field(seen)
+      == ((old self).has_field(seen)
+        or (path.is_prefix_of(seen) and has_field(found, seen[path.size..])))
   }
 
   match found {
     :object(members) => for name, member in members {
       invariant every seen: List<Step> {
-        @has(seen)
-          == ((old self).has(seen)
+        @has_field(seen)
+          == ((old self).has_field(seen)
             or (path.is_prefix_of(seen)
               and has_field(found, seen[path.size..])
               and seen[path.size] is :field(done)
@@ -53,7 +53,7 @@ fn Sightings.add_below(edit self, found: Value, edit path: List<Step>, example: 
     }
     :list(items) => {
       path.push(:any_item)
-      if not @lists.has(path) { @lists.add(path) }
+      if not @first_seen_in.has(path) { @first_seen_in[path] = example }
       for item in items { @add_below(item, edit path, example) }
       _ = path.pop()
     }
@@ -73,93 +73,65 @@ pub spec fn has_field(found: Value, path: [Step]) -> Bool {
   }
 }
 
-pub fn Sightings.unused(self, entries: [Entry]) -> Map<Text, ExampleId> {
-  spec examples = examples_in(entries)
-
-  claim every field, _ in result {
-    any path, _ in @first_seen_in {
-      field == path_text(path) and not is_mentioned(path, examples)
-    }
-  }
-
-  claim every field, _ in result { is_unmentioned(field, examples) }
-
-  claim every path, _ in @first_seen_in {
-    is_mentioned(path, examples) or result.has(path_text(path))
-  }
-
-  mentioned = mentioned_paths(entries)
-  prove every path, _ in @first_seen_in {
-    if not mentioned.has(path) { is_unmentioned(spelling(path), examples) }
-  } by {
-    if not mentioned.has(path) { unmentioned_by_any_reading(path, examples) }
-  }
-
-  @except(path => mentioned.has(path))
-}
-
 // Returns the fields that aren't in use, by their text.
 pub fn Sightings.except(self, is_used: fn(List<Step>) -> Bool) -> Map<Text, ExampleId> {
   var unused = Map<Text, ExampleId>()
   for path, example in @first_seen_in {
-    if not is_used(path) { unused[path_text(path)] = example }
+    if is_field(path) and not is_used(path) { unused[path_text(path)] = example.id }
   }
 
   unused
 }
 
-pub fn mentioned_paths(entries: [Entry]) -> Set<List<Step>> {
-  claim every path: List<Step> { result.has(path) == is_mentioned(path, examples_in(entries)) }
+// Some paths, in the order that they were added, each with whether a shape mentions it.
+pub type Paths { pub readonly is_mentioned: Map<List<Step>, Bool> }
 
-  var paths = Set<List<Step>>()
-  for entry in entries { add_mentions(entry.example.reply, [], edit paths) }
-  paths
-}
+pub fn Paths.new() -> Paths { Paths { is_mentioned: Map() } }
+pub fn Paths.has(self, path: [Step]) -> Bool { @is_mentioned.has(path) }
+pub fn Paths.mentions(self, path: [Step]) -> Bool { @is_mentioned.get(path) else false }
 
-// Adds each place that the shape speaks of, where `at` is the shape's own place.
-pub fn add_mentions(shape: Shape, at: [Step], edit paths: Set<List<Step>>) {
+// Adds each path that the shape has, where `at` is the shape's own place. It mentions them all but
+// the items of a list that has to be empty, since no change to those could matter.
+pub fn Paths.add_shape(edit self, shape: Shape, at: [Step] = []) {
   claim every path: List<Step> {
-    paths.has(path)
-      == ((old paths).has(path) or (at.is_prefix_of(path) and mentions(shape, path[at.size..])))
+    @mentions(path)
+      == ((old self).mentions(path) or (at.is_prefix_of(path) and mentions(shape, path[at.size..])))
   }
 
-  paths.add(at)
+  @is_mentioned.set(at, true)
   match shape {
     :anything | :exact(_) | :kind(_) => {}
     :object(fields) => for field in fields {
-      add_mentions(field.shape, at + [Step.field(field.name)], edit paths)
+      @add_shape(field.shape, at + [Step.field(field.name)])
     }
-    :items(shapes) => for inner in shapes { add_mentions(inner, at + [Step.any_item], edit paths) }
-    :each(inner, _) => add_mentions(inner, at + [Step.any_item], edit paths)
-    :nullable(inner) => add_mentions(inner, at, edit paths)
+    :items([]) => @add_without_mention(at + [Step.any_item])
+    :items(shapes) => for inner in shapes { @add_shape(inner, at + [Step.any_item]) }
+    :each(inner, _) => @add_shape(inner, at + [Step.any_item])
+    :nullable(inner) => @add_shape(inner, at)
   }
 }
 
-// Returns the path of the items of each list that has to be empty. Those aren't mentions, since no
-// change to the items could matter.
-pub fn empty_lists(entries: [Entry]) -> Set<List<Step>> {
-  var paths = Set<List<Step>>()
-  for entry in entries { add_empty_lists(entry.example.reply, [], edit paths) }
-  paths
+// Adds the items of each list that the replies had.
+pub fn Paths.add_items(edit self, seen: Sightings) {
+  claim every path: List<Step> { @mentions(path) == (old self).mentions(path) }
+
+  for path, _ in seen.first_seen_in {
+    if not is_field(path) { @add_without_mention(path) }
+  }
 }
 
-fn add_empty_lists(shape: Shape, at: [Step], edit paths: Set<List<Step>>) {
-  match shape {
-    :anything | :exact(_) | :kind(_) => {}
-    :object(fields) => for field in fields {
-      add_empty_lists(field.shape, at + [Step.field(field.name)], edit paths)
-    }
-    :items(shapes) => {
-      if shapes.is_empty() { paths.add(at + [Step.any_item]) }
-      for inner in shapes { add_empty_lists(inner, at + [Step.any_item], edit paths) }
-    }
-    :each(inner, _) => add_empty_lists(inner, at + [Step.any_item], edit paths)
-    :nullable(inner) => add_empty_lists(inner, at, edit paths)
-  }
+fn Paths.add_without_mention(edit self, path: [Step]) {
+  _ = @is_mentioned.get_or_insert(path, false)
 }
 
 pub spec fn is_mentioned(path: [Step], examples: [Example]) -> Bool {
   any example in examples { mentions(example.reply, path) }
+}
+
+pub spec fn is_mentioned_at(path: [Step], endpoint: Str, entries: [Entry]) -> Bool {
+  any entry in entries {
+    could_belong(entry.placement, endpoint) and mentions(entry.example.reply, path)
+  }
 }
 
 // Whether no example mentions the field with this text, or anything beneath it.
@@ -187,13 +159,14 @@ pub proof fn mentioning_a_field_mentions_its_parents(shape: Shape, path: [Step],
   claim if mentions(shape, path + beneath) { mentions(shape, path) }
 }
 
-proof fn unmentioned_by_any_reading(unused: [Step], examples: [Example]) {
-  require not is_mentioned(unused, examples)
-  claim is_unmentioned(spelling(unused), examples)
+pub proof fn unmentioned_by_any_reading(unused: [Step], examples: [Example]) {
+  claim if not is_mentioned(unused, examples) { is_unmentioned(spelling(unused), examples) }
 
   only_path_with_its_text(unused)
   prove every example in examples {
-    every beneath: List<Step> { not mentions(example.reply, unused + beneath) }
+    every beneath: List<Step> {
+      if mentions(example.reply, unused + beneath) { mentions(example.reply, unused) }
+    }
   } by {
     mentioning_a_field_mentions_its_parents(example.reply, unused, beneath)
   }
