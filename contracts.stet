@@ -105,10 +105,46 @@ fn replay_all<State: Owned, E: Shown>(
   var turns = List<Turn>(), sightings = usage.Sightings.new()
   var sightings_at = Map.of(endpoints?.keys() else [], name => (copy name, usage.Sightings.new()))
   turns.reserve(examples.size)
-  for each in take examples {
+
+  // The report's outcomes are made from the turns afterward, so the proof keeps a list of its own.
+  spec var outcomes: [Outcome] = []
+  spec all = examples
+  for at, each in take examples {
+    // Each example so far has had its turn, and just the chosen ones have outcomes.
+    invariant turns.size == at and outcomes.size <= at
+    invariant every i, turn in turns { identical(turn.example.value, all[i]) }
+    invariant identical(outcomes, report.outcomes_of(turns))
+    invariant outcomes.map(outcome => outcome.example)
+      == all[..at].filter(other => is_chosen(other.id.caller)).map(other => other.id)
+    invariant outcomes.size == all[..at].filter(other => is_chosen(other.id.caller)).size
+    invariant if outcomes.size == at {
+      every i, outcome in outcomes {
+        outcome.placement == turns[i].placement and some(outcome.verdict) == turns[i].verdict
+      }
+    }
+
+    // Each verdict came from replaying that example, and each placement from asking the router.
+    invariant replay.replay.calls.size == outcomes.size
+    invariant every i, call in replay.replay.calls { call.result?.verdict == outcomes[i].verdict }
+    invariant every outcome in outcomes {
+      any replay.replay(example, _, _) returned run {
+        example.id == outcome.example and run.verdict == outcome.verdict
+      }
+    }
+
+    invariant place.calls.size == if endpoints is none { 0 } else { at }
+    invariant every i, call in place.calls { call.result == turns[i].placement }
+
     // The fields that have been seen are just those of the replies so far.
     invariant every path: List<Step> {
       sightings.has_field(path) == any value.parse returned reply { usage.has_field(reply, path) }
+    }
+
+    // And at each endpoint, they're just those of the replies to the examples placed there.
+    invariant every endpoint, seen in sightings_at {
+      every path: List<Step> {
+        seen.has_field(path) == report.had_field_at(path, endpoint, outcomes)
+      }
     }
 
     example = Frozen.of(each)
@@ -129,6 +165,7 @@ fn replay_all<State: Owned, E: Shown>(
       if placement is :at(endpoint) { sightings_at[endpoint].add(reply, example) }
     }
 
+    spec outcomes += [Outcome { example: example.id, verdict: run.verdict, placement }]
     turns.push(Turn { example, placement, verdict: run.verdict })
   }
 

@@ -1,6 +1,23 @@
-// Works out what's unused at each of the provider's endpoints.
+// Works out what's unused, in the whole service and at each endpoint.
 
 part of report
+
+fn unused_in(seen: Sightings, known: KnownPaths) -> Map<Text, ExampleId> {
+  claim every field, _ in result {
+    any path: List<Step> {
+      field == path_text(path)
+        and field.bytes == spelling(path)
+        and seen.has_field(path)
+        and not known.mentions(path)
+    }
+  }
+
+  claim every path: List<Step> {
+    if seen.has_field(path) and not known.mentions(path) { result.has(path_text(path)) }
+  }
+
+  seen.except(path => known.mentions(path))
+}
 
 // `sightings` has the fields of the replies at each endpoint that's listed.
 fn unused_at_each(
@@ -25,7 +42,19 @@ fn unused_at_each(
 }
 
 fn unused_at_one(endpoint: Str, seen: Sightings, known: KnownPaths) -> Map<Text, ExampleId> {
-  claim are_unused_at(result, endpoint, seen, known)
+  claim every field, _ in result {
+    any path: List<Step> {
+      field.bytes == spelling(path)
+        and seen.has_field(path)
+        and not known.mentions_at(endpoint, path)
+    }
+  }
+
+  claim every path: List<Step> {
+    if seen.has_field(path) and not known.mentions_at(endpoint, path) {
+      any field, _ in result { field.bytes == spelling(path) }
+    }
+  }
 
   seen.except(path => known.mentions_at(endpoint, path))
 }

@@ -5,7 +5,7 @@
 // that goes by the examples that count there, and by the replies to those that are placed there.
 
 import ./path { Step, only_path_with_its_text, path_text, spelling }
-import ./turn { Entry, examples_in }
+import ./turn { Entry }
 import ./usage { Paths, Sightings, is_mentioned, is_mentioned_at }
 
 // It leaves out the unused fields. There may be millions, and a report already has them by their
@@ -28,10 +28,20 @@ pub fn KnownPaths.new(
   seen_at: Map<Text, Sightings>,
 ) -> KnownPaths {
   claim result.covers(entries)
+  claim every endpoint: Text { result.has_endpoint(endpoint) == seen_at.has(endpoint) }
+  claim every endpoint, _ in seen_at {
+    every path: List<Step> {
+      result.mentions_at(endpoint, path) == is_mentioned_at(path, endpoint, entries)
+    }
+  }
 
   var overall = Paths.new(), unplaced = Paths.new()
   var placed = Map.of(seen_at.keys(), endpoint => (copy endpoint, Paths.new()))
-  for entry in entries {
+  for i, entry in entries {
+    invariant every endpoint: Text { placed.has(endpoint) == seen_at.has(endpoint) }
+    invariant every path: List<Step> { overall.mentions(path) == is_mentioned(path, entries[..i]) }
+    invariant are_mentions_at(placed, unplaced, entries[..i])
+
     shape = entry.example.reply
     overall.add_shape(shape)
     if entry.placement is :at(endpoint) {
@@ -42,7 +52,13 @@ pub fn KnownPaths.new(
   }
 
   overall.add_items(seen)
-  for endpoint, seen_there in seen_at { placed[endpoint].add_items(seen_there) }
+  for endpoint, seen_there in seen_at {
+    invariant every name: Text { placed.has(name) == seen_at.has(name) }
+    invariant are_mentions_at(placed, unplaced, entries)
+
+    placed[endpoint].add_items(seen_there)
+  }
+
   KnownPaths { by_text: index(overall), overall, placed, unplaced }
 }
 
@@ -74,9 +90,17 @@ pub fn KnownPaths.mentions_at(self, endpoint: Str, path: [Step]) -> Bool {
 
 // Whether it has just what these examples mention, and can find each such path by its text.
 pub spec fn KnownPaths.covers(self, entries: [Entry]) -> Bool {
-  is_index_of(@by_text, @overall) and every path: List<Step> {
-    @mentions(path) == is_mentioned(path, examples_in(entries)) and every endpoint, _ in @placed {
-      @mentions_at(endpoint, path) == is_mentioned_at(path, endpoint, entries)
+  is_index_of(@by_text, @overall)
+    and (every path: List<Step> { @overall.mentions(path) == is_mentioned(path, entries) })
+    and are_mentions_at(@placed, @unplaced, entries)
+}
+
+pub spec fn KnownPaths.has_endpoint(self, endpoint: Str) -> Bool { @placed.has(endpoint) }
+
+spec fn are_mentions_at(placed: Map<Text, Paths>, unplaced: Paths, entries: [Entry]) -> Bool {
+  every endpoint, here in placed {
+    every path: List<Step> {
+      (here.mentions(path) or unplaced.mentions(path)) == is_mentioned_at(path, endpoint, entries)
     }
   }
 }

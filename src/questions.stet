@@ -184,6 +184,6 @@ spec fn Report.is_mentioned_by(self, id: ExampleId, path: [Step]) -> Bool {
 
 spec fn Report.has_mentioned_path(self, field: [u8]) -> Bool {
   any path: List<Step> {
-    spelling(path) == field and path.size > 0 and is_mentioned(path, examples_in(@entries))
+    spelling(path) == field and path.size > 0 and is_mentioned(path, @entries)
   }
 }

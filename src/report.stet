@@ -4,7 +4,7 @@ part endpoints, questions, text, proofs/endpoints
 
 import json
 import ./abridging
-import ./contract { Example, ExampleId }
+import ./contract { ExampleId }
 import ./contradictions { Contradiction }
 import ./impact { can_spoil, relies_on }
 import ./known { KnownPaths }
@@ -13,7 +13,7 @@ import ./placement { Placement, could_belong }
 import ./printing { on_one_line }
 import ./replay { Verdict }
 import ./shape { Shape }
-import ./turn { Entry, Turn, examples_in }
+import ./turn { Entry, Turn }
 import ./unseen
 import ./usage { Sightings, is_mentioned, is_mentioned_at, is_unmentioned, mentions }
 import ./value { Value }
@@ -56,10 +56,11 @@ pub type Report {
   entries: List<Entry>,   // There's one for each example, even one that was skipped.
   known: KnownPaths,
 }
-  claim every field, _ in @unused { is_unmentioned(field, examples_in(@entries)) }
+  claim every field, _ in @unused { is_unmentioned(field, @entries) }
   claim @known.covers(@entries)
   claim @outcomes.size + @skipped == @entries.size
   claim every endpoint: Text { @unused_at.has(endpoint) == @lists(endpoint) }
+  claim every endpoint: Text { @known.has_endpoint(endpoint) == @lists(endpoint) }
 
   // Nothing is called unused while an example that could belong there relies on it.
   claim every endpoint, fields in @unused_at {
@@ -85,13 +86,16 @@ pub fn new(
   sightings: Sightings,
   sightings_at: Map<Text, Sightings>,
 ) -> Report {
+  require sightings_at.keys() == (endpoints?.keys() else [])
+
   never_had = unseen.find(turns, sightings, sightings_at)
   (entries, outcomes) = split(turns)
   known = KnownPaths.new(entries, sightings, sightings_at)
+  proof unmentioned_by_any_reading(entries)
   Report {
     skipped: entries.size - outcomes.size,
     contradictions,
-    unused: sightings.except(path => known.mentions(path)),
+    unused: unused_in(sightings, known),
     unused_at: unused_at_each(sightings_at, known),
     unused_endpoints: uncalled(endpoints?.keys() else [], entries),
     unseen: never_had.overall,
@@ -106,9 +110,15 @@ pub fn new(
 
 // Every turn gives an entry, and one that wasn't skipped gives an outcome too.
 fn split(take turns: List<Turn>) -> (List<Entry>, List<Outcome>) {
+  claim are_entries_of(result.0, old turns)
+  claim identical(result.1, outcomes_of(old turns))
+
   var entries = List<Entry>(), outcomes = List<Outcome>()
   entries.reserve(turns.size)
-  for turn in take turns {
+  for at, turn in take turns {
+    invariant are_entries_of(entries, (old turns)[..at])
+    invariant identical(outcomes, outcomes_of((old turns)[..at]))
+
     if take turn.verdict is some(verdict) {
       outcomes.push(Outcome { example: turn.example.id, verdict, placement: turn.placement })
     }
@@ -117,6 +127,20 @@ fn split(take turns: List<Turn>) -> (List<Entry>, List<Outcome>) {
   }
 
   (entries, outcomes)
+}
+
+spec fn are_entries_of(entries: [Entry], turns: [Turn]) -> Bool {
+  entries.size == turns.size and every i, entry in entries {
+    identical(entry.example, turns[i].example) and entry.placement == turns[i].placement
+  }
+}
+
+pub spec fn outcomes_of(turns: [Turn]) -> [Outcome] {
+  turns.filter_map(turn => turn.verdict.map(verdict => Outcome {
+    example: turn.example.id,
+    verdict,
+    placement: turn.placement,
+  }))
 }
 
 // Whether every example that was run was verified, and no example contradicts another.

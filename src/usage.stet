@@ -5,7 +5,7 @@ import ./contract { Example, ExampleId }
 import ./path { Step, is_field, only_path_with_its_text, path_text, spelling }
 import ./placement { could_belong }
 import ./shape { Shape }
-import ./turn { Entry, examples_in }
+import ./turn { Entry }
 import ./value { Value }
 
 // The paths that replies have had so far, each with the first example whose reply had it. Even an
@@ -124,8 +124,8 @@ fn Paths.add_without_mention(edit self, path: [Step]) {
   _ = @is_mentioned.get_or_insert(path, false)
 }
 
-pub spec fn is_mentioned(path: [Step], examples: [Example]) -> Bool {
-  any example in examples { mentions(example.reply, path) }
+pub spec fn is_mentioned(path: [Step], entries: [Entry]) -> Bool {
+  any entry in entries { mentions(entry.example.reply, path) }
 }
 
 pub spec fn is_mentioned_at(path: [Step], endpoint: Str, entries: [Entry]) -> Bool {
@@ -135,9 +135,12 @@ pub spec fn is_mentioned_at(path: [Step], endpoint: Str, entries: [Entry]) -> Bo
 }
 
 // Whether no example mentions the field with this text, or anything beneath it.
-pub spec fn is_unmentioned(field: [u8], examples: [Example]) -> Bool {
-  every path: List<Step>, beneath: List<Step> {
-    if spelling(path) == field { not is_mentioned(path + beneath, examples) }
+pub spec fn is_unmentioned(field: [u8], entries: [Entry]) -> Bool {
+  every path: List<Step> {
+    if spelling(path) == field {
+      not is_mentioned(path, entries)
+        and every beneath: List<Step> { not is_mentioned(path + beneath, entries) }
+    }
   }
 }
 
@@ -157,17 +160,4 @@ pub spec fn mentions(shape: Shape, path: [Step]) -> Bool {
 // So a path that isn't mentioned has nothing beneath it that is.
 pub proof fn mentioning_a_field_mentions_its_parents(shape: Shape, path: [Step], beneath: [Step]) {
   claim if mentions(shape, path + beneath) { mentions(shape, path) }
-}
-
-pub proof fn unmentioned_by_any_reading(unused: [Step], examples: [Example]) {
-  claim if not is_mentioned(unused, examples) { is_unmentioned(spelling(unused), examples) }
-
-  only_path_with_its_text(unused)
-  prove every example in examples {
-    every beneath: List<Step> {
-      if mentions(example.reply, unused + beneath) { mentions(example.reply, unused) }
-    }
-  } by {
-    mentioning_a_field_mentions_its_parents(example.reply, unused, beneath)
-  }
 }

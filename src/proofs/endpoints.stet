@@ -31,33 +31,43 @@ spec fn Report.has_mentioned_path_at(self, endpoint: Str, field: [u8]) -> Bool {
   }
 }
 
-proof fn unmentioned_at_by_any_reading(unused: [Step], endpoint: Str, entries: [Entry]) {
-  claim if not is_mentioned_at(unused, endpoint, entries) {
-    is_unmentioned_at(spelling(unused), endpoint, entries)
+// A path that isn't mentioned is the only one with its text, and has nothing mentioned beneath it.
+proof fn unmentioned_by_any_reading(entries: [Entry]) {
+  claim every unused: List<Step> {
+    if not is_mentioned(unused, entries) { is_unmentioned(spelling(unused), entries) }
+  } by {
+    only_path_with_its_text(unused)
+    mentions_have_parents(unused, entries)
   }
 
-  only_path_with_its_text(unused)
-  prove every entry in entries {
-    every beneath: List<Step> {
-      if mentions(entry.example.reply, unused + beneath) { mentions(entry.example.reply, unused) }
+  claim every unused: List<Step>, endpoint: Text {
+    if not is_mentioned_at(unused, endpoint, entries) {
+      is_unmentioned_at(spelling(unused), endpoint, entries)
     }
   } by {
-    usage.mentioning_a_field_mentions_its_parents(entry.example.reply, unused, beneath)
+    only_path_with_its_text(unused)
+    mentions_have_parents(unused, entries)
   }
 }
 
-// Whether the reply to some example that's placed at the endpoint had this field.
-pub spec fn had_field_at(
-  path: [Step],
-  endpoint: Str,
-  outcomes: [Outcome],
-  replies: [Value?],
-) -> Bool {
+proof fn mentions_have_parents(path: [Step], entries: [Entry]) {
+  claim every entry in entries {
+    every beneath: List<Step> {
+      if mentions(entry.example.reply, path + beneath) { mentions(entry.example.reply, path) }
+    }
+  } by {
+    usage.mentioning_a_field_mentions_its_parents(entry.example.reply, path, beneath)
+  }
+}
+
+// Whether the reply to some example that's placed at the endpoint had this field. Each outcome
+// comes from one replay, in the same order.
+pub spec fn had_field_at(path: [Step], endpoint: Str, outcomes: [Outcome]) -> Bool {
   any i, outcome in outcomes {
     outcome.placement is :at(name)
       and name == endpoint
-      and i < replies.size
-      and replies[i] is some(reply)
+      and i < replay.replay.calls.size
+      and replay.replay.calls[i].result?.reply is some(reply)
       and usage.has_field(reply, path)
   }
 }
