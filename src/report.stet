@@ -1,6 +1,6 @@
 // What verifying a provider found.
 
-part endpoints, questions, text, proofs/endpoints
+part unused, questions, text, proofs/endpoints
 
 import json
 import ./abridging
