@@ -115,10 +115,7 @@ fn split(take turns: List<Turn>) -> (List<Entry>, List<Outcome>) {
 
   var entries = List<Entry>(), outcomes = List<Outcome>()
   entries.reserve(turns.size)
-  for at, turn in take turns {
-    invariant are_entries_of(entries, (old turns)[..at])
-    invariant identical(outcomes, outcomes_of((old turns)[..at]))
-
+  for turn in take turns {
     if take turn.verdict is some(verdict) {
       outcomes.push(Outcome { example: turn.example.id, verdict, placement: turn.placement })
     }

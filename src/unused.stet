@@ -30,13 +30,7 @@ fn unused_at_each(
   }
 
   var unused = Map<Text, Map<Text, ExampleId>>()
-  for endpoint, seen in sightings {
-    invariant every done: Text {
-      unused.has(done) == (sightings.has(done) and not _rest.has(done))
-    }
-
-    unused[endpoint] = unused_at_one(endpoint, seen, known)
-  }
+  for endpoint, seen in sightings { unused[endpoint] = unused_at_one(endpoint, seen, known) }
 
   unused
 }

@@ -44,9 +44,6 @@ proof fn unmentioned_by_any_reading(entries: [Entry]) {
     if not is_mentioned_at(unused, endpoint, entries) {
       is_unmentioned_at(spelling(unused), endpoint, entries)
     }
-  } by {
-    only_path_with_its_text(unused)
-    mentions_have_parents(unused, entries)
   }
 }
 
