@@ -7,7 +7,8 @@ which fields nobody relies on, and who would break if a field changed.
 
 ## Using it
 
-Add it to your program with `stet add PATH_TO_THIS_FOLDER team/contracts`.
+In your program's folder, add the package with `stet add PATH_TO_THIS_FOLDER team/contracts`. To try
+it in a new one, first run `stet new . tool empty`, and then save this as src/main.stet:
 
 ```stet
 import team/contracts { Contract }
@@ -45,7 +46,7 @@ fn main() -> u8 {
 }
 ```
 
-It prints:
+Run it with `stet run src/main.stet`. It prints:
 
     Passed: 1 of 1 example verified.
 
@@ -220,72 +221,126 @@ Pass in everyone's contracts, since what a skipped example expects still counts:
 - The control characters U+007F to U+009F, and U+2028, reach the text unescaped in quoted names and
   values.
 
-## What's proved, and what's tested
+## What's proved, and what's only tested
 
-The rules below are proved for a provider and a router that may answer or fail in any way, with an
-Int as the provider's state. They don't rule out a panic. These jobs are only tested, in every run:
-- Reading contracts, requests and replies. That includes which replies can be read, which values
-  and requests count as the same, and whether a value is null or of a given kind.
-- The report's text, including its count of skipped examples, and that each mismatch is shown or
-  counted there. Also the words of every error, and the place that a refusal gives.
-- The order of outcomes, failures, fields and answers, and which example an unused or unseen field
-  names.
+The package makes three promises, and all three are proved.
 
-**Verdicts**
+1. **An extra field in a reply never breaks a caller, and a missing required one always does.** That
+   holds at any depth.
+2. **A field is listed as unused only if no contract mentions it or anything beneath it.** That
+   covers examples that failed, were skipped or couldn't be run. At an endpoint, it goes by the
+   examples that count there.
+3. **An example whose starting condition can't be set up never counts as verified.** That holds
+   whether you run every caller or choose some.
 
-| Proved | Only tested |
-|-|-|
-| A reply has no mismatches exactly when it has what the example needs (`satisfies` in src/shape.stet). | Which mismatches a broken example lists. |
-| A field that an example doesn't name never makes it fail, and a missing field that it requires always does, at any depth. | |
-| In a full run, every example has an outcome. One whose condition isn't set up is never sent or verified. | Which verdict a failure gets. |
-| In a full run, every other example is sent once, with the state that its own condition gave. It's verified exactly when that reply can be read and has what it needs. | |
-| A caller's failures are just its own examples that were run and not verified. A report with a failure or a contradiction doesn't pass. | |
+The proofs begin once the JSON has been read. Reading contracts, requests and replies is only
+tested, including which replies can be read, which values and requests count as the same, and
+whether a value is null or of a given kind. The proofs also end at the report's data. Its text is
+only tested, and so are the words of every error and the place that a refusal gives. So is the order
+of outcomes, failures, fields and answers, and which example an unused or unseen field names.
 
-**Contradictions, unused fields and questions**
+The proofs are for a provider and a router that may answer or fail in any way, with an Int as the
+provider's state. They don't rule out a panic. The rest of this section says what else they cover.
+The laws are in proved.stet, and the other claims are beside the code in src/.
 
-| Proved | Only tested |
-|-|-|
-| A contradiction is reported only if no reply could satisfy all the examples for that request and condition. It names no other examples. | That it lists every place in dispute, and everyone who expects something there. |
-| If no reply could satisfy them all, a contradiction is reported, so long as each part of each example could be met by itself. | That each part of a contract can be met by itself. A `$min` above 2^48 can't. |
-| In a full run, a field is in `unused` exactly when a reply had it in its first 100 levels, and no contract mentions it or anything beneath it. Different paths are never written alike. | |
-| In a full run, a field that a verified example mentions and no reply had is in `unseen`. | That nothing else is in it, and that the same goes for a run of some callers. |
-| `who_relies_on` names just the examples that mention the field. | That two examples with the same caller and name are both given, by this or any other question. |
-| `who_would_break` names every example that the change could break, and none that doesn't mention the field. | That it leaves out one that mentions the field but wouldn't break. |
-| Both questions are answered for every field that a contract mentions, unless the new value can't be read. | That an unused field gets "nobody" and a misspelled one `UnknownField`, at an endpoint too. |
-| The three rules above also hold of a list's items that some example relies on, at an endpoint too. So nobody is left out whom new items or an emptied list could break. | That other items get "nobody" just where a contract or a reply has the list. |
+### Verdicts
 
-**Endpoints, in a full run**
+It's proved that:
+- A reply has no mismatches exactly when it has what the example needs, as `satisfies` in
+  src/shape.stet defines it.
+- In a full run, every example has an outcome. One whose condition is set up is sent once, with the
+  state that its own condition gave, and no other is sent. It's verified exactly when that reply can
+  be read and has what it needs.
+- A caller's failures are just its own examples that were run and not verified. A report with a
+  failure or a contradiction doesn't pass.
 
-| Proved | Only tested |
-|-|-|
-| The rules above hold whatever the router says. | That verdicts and conflicts are the very same as without endpoints. They may differ if your router changes what your provider reads. |
-| The router is asked once about each example's request. The example is placed exactly when the router names a listed endpoint, and otherwise its outcome says why not. | |
-| A field is unused at an endpoint exactly when a reply to an example placed there had it, and no example counting there mentions it or anything beneath it. | |
-| A field that a verified example mentions is in `unseen_at` where it's placed, if no reply there had it. If the example is unplaced and no reply had the field, it's in `unseen_unplaced`. | That nothing else is in them. |
-| An endpoint is unused exactly when it's listed and no example counts there. | |
-| `who_calls` names just the examples that count at the endpoint, and the other two questions keep their rules over those examples. All three fail with `UnknownEndpoint` exactly when it isn't listed. | |
+Which mismatches a broken example lists, and which verdict a failure gets, are only tested.
 
-**Choosing callers**
+### Contradictions
 
-| Proved | Only tested |
-|-|-|
-| The call fails exactly when a name is no contract's caller, and then neither the router nor the provider has been asked anything. | That the error gives the first such name, which is proved only of the helper that checks the names. |
-| Just the chosen callers' examples have outcomes, and `skipped` counts all the others. | |
-| The provider is only given chosen examples' conditions and requests, and no more of either than there are outcomes. | |
-| A chosen example is verified only if its condition was set up, and some reply to the same request had what it needs. | That it's judged as in a full run: by the reply under its own condition, and verified whenever that reply is good. A provider that keeps state between examples may reply differently. |
-| Skipped examples still count. The rules above for contradictions, `who_relies_on` and `who_would_break` cover them, and no field that one mentions is in `unused`. | That each field in `unused` came from a reply. |
-| No field or endpoint is called unused where an example that counts there relies on it. The questions at an endpoint keep their rules over the examples that count there. | That the report has the endpoints that you listed, and that each example, chosen or skipped, counts where the router says. Also which fields are listed as unused at each endpoint. |
+It's proved that:
+- A contradiction is reported only if no reply could satisfy all the examples for that request and
+  condition, and it names no other examples.
+- If no reply could satisfy them all, a contradiction is reported, so long as each part of each
+  example could be met by itself. (A `$min` above 2^48 can't be.)
 
-The main tests are these:
-- tests/model.tests compares the whole package with a plain model, on replies two levels deep. It
-  has several callers, requests, conditions and endpoints, and fields and items that become
-  values, lists or objects. It also compares runs that choose callers with full ones.
-- tests/flooding.tests checks the text's mismatches on drawn tables, and tests/refusals.tests the
-  places of drawn mistakes in contracts.
+It's only tested that a contract's parts can be met by themselves, and that a contradiction lists
+every place in dispute and everyone who expects something there.
+
+### Unused and unseen fields
+
+It's proved that, in a full run:
+- A field is in `unused` exactly when a reply had it in its first 100 levels, and no contract
+  mentions it or anything beneath it. Different paths are never written alike.
+- A field that a verified example mentions and no reply had is in `unseen`.
+
+It's only tested that nothing else is in `unseen`.
+
+### Questions
+
+It's proved, of fields and of a list's items alike, that:
+- `who_relies_on` names just the examples that mention the path.
+- `who_would_break` names every example that the change could break, and none that doesn't mention
+  the path.
+- Both answer for every path that a contract mentions, unless the new value can't be read.
+
+It's only tested that `who_would_break` leaves out an example that mentions the path but wouldn't
+break, and that two examples with the same caller and name are both given. For a path that nobody
+mentions, whether you get "nobody" or `UnknownField` is only tested too.
+
+### Endpoints
+
+All of the above is proved whatever the router says. It's also proved that, in a full run:
+- The router is asked once about each example's request. The example is placed exactly when the
+  router names a listed endpoint, and otherwise its outcome says why not.
+- A field is unused at an endpoint exactly when a reply to an example placed there had it, and no
+  example counting there mentions it or anything beneath it.
+- A field that a verified example mentions is in `unseen_at` where it's placed, if no reply there
+  had it. If the example is unplaced and no reply had the field, it's in `unseen_unplaced`.
+- An endpoint is unused exactly when it's listed and no example counts there.
+- `who_calls` names just the examples that count at the endpoint, and the other two questions keep
+  their rules over those examples. All three fail with `UnknownEndpoint` exactly when it isn't
+  listed.
+
+It's only tested that nothing else is in `unseen_at` or `unseen_unplaced`, and that verdicts and
+conflicts are the very same as without endpoints. They may differ if your router changes what your
+provider reads.
+
+### Choosing callers
+
+It's proved that:
+- The call fails exactly when a name is no contract's caller, and then neither the router nor the
+  provider has been asked anything.
+- Just the chosen callers' examples have outcomes, and `skipped` counts all the others.
+- The provider is only given chosen examples' conditions and requests, and no more of either than
+  there are outcomes.
+- A chosen example is verified only if its condition was set up, and some reply to the same request
+  had what it needs.
+- Skipped examples still count for contradictions, for the questions and for unused fields. No field
+  or endpoint is called unused where an example that counts there relies on it.
+
+These are only tested in such a run:
+- An example is judged as in a full run, by the reply under its own condition, and is verified
+  whenever that reply is good. A provider that keeps state between examples may reply differently.
+- `UnknownCaller` has the first name that's unknown. That's proved only of the helper that checks
+  the names.
+- The report has the endpoints that you listed, and each example counts where the router says.
+- Each unused field came from a reply, each endpoint lists all of its own, and the unseen fields are
+  the right ones.
+
+### The tests
+
+`stet prove --thorough` checks the proofs, and `stet test --thorough --scripts` runs the tests.
+These are the main ones:
+- tests/model.tests is a plain model of the package, and tests/drawing.tests draws cases for it,
+  with replies two levels deep. tests/model_shapes.tests compares the two on fields that become
+  values, lists or objects. tests/model_runs.tests compares them on runs with several requests,
+  conditions and endpoints, and on runs that choose callers.
+- tests/flooding.tests checks the text's mismatches on drawn tables, and tests/refusals.tests checks
+  the places of drawn mistakes in contracts.
 - tests/spelling.tests tries names and strings that differ only in case, spaces, a `$` or an accent.
 - tests/requests.tests checks what the provider is sent, and which requests count as the same.
-
-test/large.stet runs 20,000 examples, an object of 200,000 fields, a list of 200,000 items that two
-callers disagree about, a field that's renamed in 2,000,000 rows, a repeat after 200,000 names,
-21,000 examples over 1,000 endpoints, and a choice of half of 50,000 callers. Each takes a few
-seconds or less.
+- test/large.stet runs 20,000 examples, an object of 200,000 fields, a list of 200,000 items that
+  two callers disagree about, a field that's renamed in 2,000,000 rows, a repeat after 200,000
+  names, 21,000 examples over 1,000 endpoints, and a choice of half of 50,000 callers. Each takes a
+  few seconds or less.
